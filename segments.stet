@@ -1,0 +1,79 @@
+// The straight stretches of a line, and the triangles of their bodies.
+
+part of thick_lines
+
+const body_vertices = 6
+const body_triangles = 4
+
+// A cut straight across a segment, at one of its ends. The radius is half of the width.
+type Section { segment: Size, center: Vec2<F64>, direction: Vec2<F64>, radius: F64, along: F64 }
+
+type Segment { start: Section, end: Section, length: F64 }
+
+// The three vertices at one end of a body, or their indexes.
+type Row<T> { left: T, center: T, right: T }
+
+// A point that repeats the one before it has no direction, so it makes no segment.
+fn segments_between(points: [Point]) -> List<Segment> {
+  var segments = List<Segment>(), along = 0.0
+  for next in 1..points.size {
+    index = next - 1
+    (from, to) = (points[index], points[next])
+    (direction, length) = direction_and_length(to.position() - from.position()) else continue
+    start = from.section(index, direction, along)
+    along += length
+    segments.push(Segment { start, end: to.section(index, direction, along), length })
+  }
+
+  segments
+}
+
+// Returns none only for a zero offset. The offset is scaled before it's squared, since the square
+// of a tiny one would round to 0. That also gives exactly opposite directions to a reversal.
+fn direction_and_length(offset: Vec2<F64>) -> (Vec2<F64>, F64)? {
+  (width, height) = (offset.x.abs(), offset.y.abs())
+  longer = max(width, height)
+  if longer == 0.0 { return none }
+  scaled = if width >= height {
+    vec2(offset.x.sign(), offset.y / width)
+  } else {
+    vec2(offset.x / height, offset.y.sign())
+  }
+
+  scaled_length = scaled.length()
+  (scaled / scaled_length, longer * scaled_length)
+}
+
+fn Point.position(self) -> Vec2<F64> { vec2(@x, @y) }
+
+fn Point.section(self, segment: Size, direction: Vec2<F64>, along: F64) -> Section {
+  Section { segment, center: @position(), direction, radius: @width / 2.0, along }
+}
+
+// The vertex that's `ahead` of the center in the segment's direction, and `across` to its left.
+fn Section.vertex(self, ahead: F64, across: F64) -> Vertex {
+  position = @center + (@direction * ahead + @direction.perpendicular() * across)
+  Vertex { x: position.x, y: position.y, segment: @segment, along: @along + ahead, across }
+}
+
+fn Section.square_row(self) -> Row<Vertex> {
+  Row { left: @vertex(0.0, @radius), center: @vertex(0.0, 0.0), right: @vertex(0.0, -@radius) }
+}
+
+// A body is two quadrilaterals, one on each side of the center line.
+fn Mesh.add_body(edit self, start_row: Row<Vertex>, end_row: Row<Vertex>) {
+  start = @add_row(start_row)
+  end = @add_row(end_row)
+  @add_triangle(start.center, end.center, end.left)
+  @add_triangle(start.center, end.left, start.left)
+  @add_triangle(start.center, end.right, end.center)
+  @add_triangle(start.center, start.right, end.right)
+}
+
+fn Mesh.add_row(edit self, row: Row<Vertex>) -> Row<u32> {
+  Row {
+    left: @add_vertex(row.left),
+    center: @add_vertex(row.center),
+    right: @add_vertex(row.right),
+  }
+}

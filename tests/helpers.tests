@@ -1,0 +1,31 @@
+// Ways to write a line and to measure its mesh.
+import thick_lines { Mesh, Point, Triangle, Vertex }
+
+pub fn point(x: F64, y: F64, width: F64) -> Point { Point { x, y, width } }
+
+// A line that's 2 wide, so that its edges are 1 from its center.
+pub fn line(positions: [(F64, F64)]) -> List<Point> { positions.map(((x, y)) => point(x, y, 2.0)) }
+
+// This is positive if a, b and (x, y) run counterclockwise.
+pub fn signed_area(a: Vertex, b: Vertex, x: F64, y: F64) -> F64 {
+  ((b.x - a.x) * (y - a.y) - (b.y - a.y) * (x - a.x)) / 2.0
+}
+
+pub fn vertices_of(mesh: Mesh, triangle: Triangle) -> (Vertex, Vertex, Vertex) {
+  (mesh.vertices[triangle.a], mesh.vertices[triangle.b], mesh.vertices[triangle.c])
+}
+
+// An overlap counts twice, and a clockwise triangle counts against the total.
+pub fn area(mesh: Mesh) -> F64 {
+  var total = 0.0
+  for triangle in mesh.triangles {
+    (a, b, c) = vertices_of(mesh, triangle)
+    total += signed_area(a, b, c.x, c.y)
+  }
+
+  total
+}
+
+pub fn has_vertex_at(mesh: Mesh, x: F64, y: F64) -> Bool {
+  mesh.vertices.any(vertex => vertex.x.is_near(x, 1e-9) and vertex.y.is_near(y, 1e-9))
+}

@@ -1,0 +1,46 @@
+import thick_lines { Ribbon, Vertex, max_magnitude }
+import ./helpers { area, has_vertex_at, line, point }
+
+test "a segment has each point's width, and knows its distances" {
+  ribbon = Ribbon.new([point(1.0, 1.0, 2.0), point(1.0, 11.0, 6.0)])
+  mesh = ribbon.mesh()
+  expect mesh.vertices == [
+    Vertex { x: 0.0, y: 1.0, segment: 0, along: 0.0, across: 1.0 },
+    Vertex { x: 1.0, y: 1.0, segment: 0, along: 0.0, across: 0.0 },
+    Vertex { x: 2.0, y: 1.0, segment: 0, along: 0.0, across: -1.0 },
+    Vertex { x: -2.0, y: 11.0, segment: 0, along: 10.0, across: 3.0 },
+    Vertex { x: 1.0, y: 11.0, segment: 0, along: 10.0, across: 0.0 },
+    Vertex { x: 4.0, y: 11.0, segment: 0, along: 10.0, across: -3.0 },
+  ]
+
+  expect area(mesh) == 40.0
+  expect (ribbon.vertex_count, ribbon.triangle_count) == (6, 4) and mesh.triangles.size == 4
+}
+
+test "a repeated point adds nothing, and segments keep the caller's numbers" {
+  mesh = Ribbon.new(line([(0.0, 0.0), (0.0, 0.0), (3.0, 4.0), (3.0, 4.0), (6.0, 8.0)])).mesh()
+  centers = mesh.vertices.filter(vertex => vertex.across == 0.0)
+  expect centers.map(vertex => (vertex.segment, vertex.along))
+    == [(1, 0.0), (1, 5.0), (3, 5.0), (3, 10.0)]
+}
+
+test "a line with no length has an empty mesh" {
+  ribbon = Ribbon.new(line([(1.0, 2.0)]).repeat(each(0, 1, 3)))
+  expect ribbon.vertex_count == 0 and ribbon.triangle_count == 0
+  expect ribbon.mesh().vertices.is_empty() and ribbon.mesh().triangles.is_empty()
+}
+
+test "even the shortest segment has a direction" {
+  mesh = Ribbon.new(line([(0.0, 0.0), (0.0, each(5e-324, 1e-200))])).mesh()
+  expect has_vertex_at(mesh, -1.0, 0.0) and has_vertex_at(mesh, 1.0, 0.0)
+}
+
+test "a number that's out of range is refused, with its point's index" {
+  good = point(-max_magnitude, max_magnitude, max_magnitude)
+  bad = each(F64.nan(), F64.infinity(), -F64.infinity(), 1.1e19, -1.1e19)
+  expect Ribbon.new([good, point(0.0, 0.0, 0.0)]) succeeds
+  expect Ribbon.new([good, point(bad, 0.0, 1.0)]) fails :bad_position(1)
+  expect Ribbon.new([point(0.0, bad, 1.0), good]) fails :bad_position(0)
+  expect Ribbon.new([good, good, point(0.0, 0.0, bad)]) fails :bad_width(2)
+  expect Ribbon.new([point(0.0, 0.0, -0.5)]) fails :bad_width(0)
+}
