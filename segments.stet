@@ -60,14 +60,16 @@ fn Section.square_row(self) -> Row<Vertex> {
   Row { left: @vertex(0.0, @radius), center: @vertex(0.0, 0.0), right: @vertex(0.0, -@radius) }
 }
 
-// A body is two quadrilaterals, one on each side of the center line.
-fn Mesh.add_body(edit self, start_row: Row<Vertex>, end_row: Row<Vertex>) {
+// A body is two quadrilaterals, one on each side of the center line. Returns the indexes of
+// its two rows.
+fn Mesh.add_body(edit self, start_row: Row<Vertex>, end_row: Row<Vertex>) -> (Row<u32>, Row<u32>) {
   start = @add_row(start_row)
   end = @add_row(end_row)
   @add_triangle(start.center, end.center, end.left)
   @add_triangle(start.center, end.left, start.left)
   @add_triangle(start.center, end.right, end.center)
   @add_triangle(start.center, start.right, end.right)
+  (start, end)
 }
 
 fn Mesh.add_row(edit self, row: Row<Vertex>) -> Row<u32> {

@@ -4,7 +4,7 @@
 
 pub module
 
-part segments, meshes
+part segments, corners, meshes
 
 import vectors { Vec2, vec2 }
 
@@ -34,6 +34,7 @@ Problem is Shown {
 // A line whose shape has been decided, so that the size of its mesh is known before it's built.
 pub type Ribbon {
   segments: List<Segment>,
+  corners: List<Corner>,  // Corner i is at the end of segment i.
   pub readonly vertex_count: Size,
   pub readonly triangle_count: Size,
 }
@@ -45,17 +46,25 @@ pub fn Ribbon.new(points: [Point]) -> Ribbon fails Problem {
   }
 
   segments = segments_between(points)
-  vertex_count = body_vertices * segments.size
+  corners = List.filled_by(max(segments.size - 1, 0), i => {
+    corner_between(segments[i].end, segments[i + 1].start)
+  })
+
+  joint_steps = corners.sum(corner => corner.joint.steps())
+  vertex_count = body_vertices * segments.size + joint_steps
   if vertex_count > max_vertices { fail :too_many_vertices }
-  triangle_count = body_triangles * segments.size
-  Ribbon { segments, vertex_count, triangle_count }
+  triangle_count = body_triangles * segments.size + joint_steps
+  Ribbon { segments, corners, vertex_count, triangle_count }
 }
 
 pub fn Ribbon.mesh(self) -> Mesh {
   var mesh = Mesh.new()
   mesh.reserve(@vertex_count, @triangle_count)
-  for segment in @segments {
-    mesh.add_body(segment.start.square_row(), segment.end.square_row())
+  for i, segment in @segments {
+    (_, end) = mesh.add_body(segment.start.square_row(), segment.end.square_row())
+    if @corners.get(i) is some(corner) {
+      mesh.add_joint(corner, segment.end, @segments[i + 1].start, end)
+    }
   }
 
   mesh

@@ -29,3 +29,13 @@ pub fn area(mesh: Mesh) -> F64 {
 pub fn has_vertex_at(mesh: Mesh, x: F64, y: F64) -> Bool {
   mesh.vertices.any(vertex => vertex.x.is_near(x, 1e-9) and vertex.y.is_near(y, 1e-9))
 }
+
+// Counts the triangles that have (x, y) strictly inside.
+pub fn layers_at(mesh: Mesh, x: F64, y: F64) -> Int {
+  mesh.triangles.count(triangle => {
+    (a, b, c) = vertices_of(mesh, triangle)
+    signed_area(a, b, x, y) > 0.0
+      and signed_area(b, c, x, y) > 0.0
+      and signed_area(c, a, x, y) > 0.0
+  })
+}
