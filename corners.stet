@@ -2,27 +2,71 @@
 
 part of thick_lines
 
-table Side | sign: F64 {
-  left     | 1.0
-  right    | -1.0
-}
-
-// What fills the gap on the outside of a corner.
-type Joint = straight | bevel
+// What fills the gap on the outside of a corner. A miter holds its reach, which is how far it
+// extends each segment's outer edge.
+type Joint = straight | miter(F64) | bevel
 
 type Corner { outside: Side, joint: Joint }
 
-// Decides the corner between the end of one segment and the start of the next.
-fn corner_between(before: Section, after: Section) -> Corner {
+fn corner_between(incoming: Segment, outgoing: Segment, style: Style) -> Corner {
+  (before, after) = (incoming.end, outgoing.start)
+
   // A complete reversal turns neither way, and is taken as a left turn.
   outside: Side = if before.direction.cross(after.direction) >= 0.0 { :right } else { :left }
-  Corner { outside, joint: if before.direction == after.direction { :straight } else { :bevel } }
+  if before.direction == after.direction { return Corner { outside, joint: :straight } }
+
+  slant = slant_between(before, after)
+  joint: Joint = match style.join {
+    :miter if slant is some(ratio) and is_within_limit(ratio, style.miter_limit) =>
+      :miter(ratio * before.radius)
+    :miter | :bevel => :bevel
+  }
+
+  Corner { outside, joint }
+}
+
+// How far past a corner its outer edges meet, in radii, which is the tangent of half of the turn.
+// The inner edges meet as far before it. Returns none if the width jumps, or if the line turns back
+// so sharply that no miter limit would allow it.
+fn slant_between(before: Section, after: Section) -> F64? {
+  if before.radius != after.radius { return none }
+  cosine = before.direction.dot(after.direction)
+  sine = before.direction.cross(after.direction).abs()
+
+  // The two formulas are equal, and each is used where its sum doesn't cancel.
+  if cosine >= 0.0 { return sine / (1.0 + cosine) }
+  if sine < 1.0 / max_magnitude { none } else { (1.0 - cosine) / sine }
+}
+
+// A miter's tip is one radius across from its point, and `slant` radii ahead.
+fn is_within_limit(slant: F64, miter_limit: F64) -> Bool {
+  1.0 + slant * slant <= miter_limit * miter_limit
+}
+
+// How far past the corner the edges on one side meet. If they don't, each of them ends square.
+fn Corner.reach(self, side: Side) -> F64? {
+  if side == @outside and @joint is :miter(reach) { reach } else { none }
+}
+
+// The row that ends the segment before a corner.
+fn Corner.row_before(self, before: Section) -> Row<Vertex> {
+  before.row(side => before.edge_vertex(side, @reach(side) else 0.0))
+}
+
+// The row that starts the segment after a corner. Where two edges meet, it takes the position from
+// the segment before, since rounding it in two ways could leave a crack.
+fn Corner.row_after(self, before: Section, after: Section) -> Row<Vertex> {
+  after.row(side => {
+    reach = @reach(side) else return after.edge_vertex(side, 0.0)
+    meeting = before.edge_vertex(side, reach)
+    Vertex { ..meeting, segment: after.segment, along: after.along - reach }
+  })
 }
 
 // The number of triangles that a joint adds, which is also its number of vertices.
 fn Joint.steps(self) -> Int {
   match self {
-    :straight => 0
+    :straight | :miter(_) => 0
     :bevel => 1
   }
 }
@@ -32,7 +76,7 @@ fn Joint.steps(self) -> Int {
 fn Mesh.add_joint(edit self, corner: Corner, before: Section, after: Section, end: Row<u32>) {
   if corner.joint.steps() == 0 { return }
   side = corner.outside
-  rim = Vertex { ..after.vertex(0.0, side.sign * after.radius), segment: before.segment }
+  rim = Vertex { ..after.edge_vertex(side, 0.0), segment: before.segment }
   @add_fan_triangle(side, end.center, end.on(side), @add_vertex(rim))
 }
 
@@ -41,12 +85,5 @@ fn Mesh.add_fan_triangle(edit self, side: Side, center: u32, from: u32, to: u32)
   match side {
     :left => @add_triangle(center, to, from)
     :right => @add_triangle(center, from, to)
-  }
-}
-
-fn Row.on<T: Copy>(self, side: Side) -> T {
-  match side {
-    :left => @left
-    :right => @right
   }
 }

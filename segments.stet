@@ -10,8 +10,20 @@ type Section { segment: Size, center: Vec2<F64>, direction: Vec2<F64>, radius: F
 
 type Segment { start: Section, end: Section, length: F64 }
 
+table Side | sign: F64 {
+  left     | 1.0
+  right    | -1.0
+}
+
 // The three vertices at one end of a body, or their indexes.
 type Row<T> { left: T, center: T, right: T }
+
+fn Row.on<T: Copy>(self, side: Side) -> T {
+  match side {
+    :left => @left
+    :right => @right
+  }
+}
 
 // A point that repeats the one before it has no direction, so it makes no segment.
 fn segments_between(points: [Point]) -> List<Segment> {
@@ -56,9 +68,15 @@ fn Section.vertex(self, ahead: F64, across: F64) -> Vertex {
   Vertex { x: position.x, y: position.y, segment: @segment, along: @along + ahead, across }
 }
 
-fn Section.square_row(self) -> Row<Vertex> {
-  Row { left: @vertex(0.0, @radius), center: @vertex(0.0, 0.0), right: @vertex(0.0, -@radius) }
+fn Section.edge_vertex(self, side: Side, ahead: F64) -> Vertex {
+  @vertex(ahead, side.sign * @radius)
 }
+
+fn Section.row(self, edge_on: fn(Side) -> Vertex) -> Row<Vertex> {
+  Row { left: edge_on(:left), center: @vertex(0.0, 0.0), right: edge_on(:right) }
+}
+
+fn Section.square_row(self) -> Row<Vertex> { @row(side => @edge_vertex(side, 0.0)) }
 
 // A body is two quadrilaterals, one on each side of the center line. Returns the indexes of
 // its two rows.

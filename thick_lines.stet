@@ -8,8 +8,8 @@ part segments, corners, meshes
 
 import vectors { Vec2, vec2 }
 
-// The largest coordinate or width. Within it, a mesh is finite even as the 32-bit floats that a GPU
-// takes.
+// The largest coordinate, width or miter limit. Within it, a mesh is finite even as the 32-bit
+// floats that a GPU takes.
 pub const max_magnitude = 1e19
 
 // A mesh can't have more vertices than a u32 can number.
@@ -18,14 +18,25 @@ pub const max_vertices = 1 << 32
 // A point on the center line, and the full width of the line there.
 pub data Point { x: F64, y: F64, width: F64 }
 
+// The shape of the outside of a corner.
+pub type Join = miter | bevel
+
+pub data Style {
+  join: Join = :miter,
+  // How far a miter's tip may be from its point, in half widths, as in SVG. A corner that would
+  // exceed it is beveled.
+  miter_limit: F64 = 4.0,
+}
+
 // The number in a case is the index of the first point that's at fault.
-pub type Problem = bad_position(Size) | bad_width(Size) | too_many_vertices
+pub type Problem = bad_position(Size) | bad_width(Size) | bad_miter_limit | too_many_vertices
 
 Problem is Shown {
   fn text(self) -> Text {
     match self {
       :bad_position(index) => "point {index} needs coordinates from -1e19 to 1e19"
       :bad_width(index) => "point {index} needs a width from 0 to 1e19"
+      :bad_miter_limit => "the miter limit has to be from 1 to 1e19"
       :too_many_vertices => "the mesh would have more than {max_vertices} vertices"
     }
   }
@@ -39,7 +50,8 @@ pub type Ribbon {
   pub readonly triangle_count: Size,
 }
 
-pub fn Ribbon.new(points: [Point]) -> Ribbon fails Problem {
+pub fn Ribbon.new(points: [Point], style: Style = Style {}) -> Ribbon fails Problem {
+  if not style.has_valid_miter_limit() { fail :bad_miter_limit }
   for index, point in points {
     if not point.has_valid_position() { fail :bad_position(index) }
     if not point.has_valid_width() { fail :bad_width(index) }
@@ -47,7 +59,7 @@ pub fn Ribbon.new(points: [Point]) -> Ribbon fails Problem {
 
   segments = segments_between(points)
   corners = List.filled_by(max(segments.size - 1, 0), i => {
-    corner_between(segments[i].end, segments[i + 1].start)
+    corner_between(segments[i], segments[i + 1], style)
   })
 
   joint_steps = corners.sum(corner => corner.joint.steps())
@@ -61,7 +73,7 @@ pub fn Ribbon.mesh(self) -> Mesh {
   var mesh = Mesh.new()
   mesh.reserve(@vertex_count, @triangle_count)
   for i, segment in @segments {
-    (_, end) = mesh.add_body(segment.start.square_row(), segment.end.square_row())
+    (_, end) = mesh.add_body(@start_row(i), @end_row(i))
     if @corners.get(i) is some(corner) {
       mesh.add_joint(corner, segment.end, @segments[i + 1].start, end)
     }
@@ -70,9 +82,21 @@ pub fn Ribbon.mesh(self) -> Mesh {
   mesh
 }
 
+fn Ribbon.start_row(self, i: Size) -> Row<Vertex> {
+  start = @segments[i].start
+  if i == 0 { start.square_row() } else { @corners[i - 1].row_after(@segments[i - 1].end, start) }
+}
+
+fn Ribbon.end_row(self, i: Size) -> Row<Vertex> {
+  end = @segments[i].end
+  if @corners.get(i) is some(corner) { corner.row_before(end) } else { end.square_row() }
+}
+
 // Any comparison with NaN is false, so these refuse it too.
 fn Point.has_valid_position(self) -> Bool {
   @x.abs() <= max_magnitude and @y.abs() <= max_magnitude
 }
 
 fn Point.has_valid_width(self) -> Bool { 0.0 <= @width <= max_magnitude }
+
+fn Style.has_valid_miter_limit(self) -> Bool { 1.0 <= @miter_limit <= max_magnitude }

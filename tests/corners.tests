@@ -1,12 +1,12 @@
-import thick_lines { Point, Ribbon, Vertex }
-import ./helpers { area, layers_at, line }
+import thick_lines { Join, Point, Ribbon, Style, Vertex, max_magnitude }
+import ./helpers { area, has_vertex_at, layers_at, line, point }
 
 // Runs along the x axis to the origin, and then turns left if `turn` is 1, or right if it's -1.
 fn right_angle(turn: F64) -> List<Point> { line([(-10.0, 0.0), (0.0, 0.0), (0.0, 10.0 * turn)]) }
 
 test "a bevel cuts the outside of a corner flat" {
   turn = each(1.0, -1.0)
-  ribbon = Ribbon.new(right_angle(turn))
+  ribbon = Ribbon.new(right_angle(turn), Style { join: :bevel })
   mesh = ribbon.mesh()
   expect layers_at(mesh, 0.49, -0.49 * turn) == 1 and layers_at(mesh, 0.51, -0.51 * turn) == 0
   expect mesh.vertices.has(Vertex { x: 1.0, y: 0.0, segment: 0, along: 10.0, across: -turn })
@@ -15,12 +15,48 @@ test "a bevel cuts the outside of a corner flat" {
 }
 
 test "a line that goes straight on needs no joint" {
-  mesh = Ribbon.new(line([(0.0, 0.0), (3.0, 4.0), (9.0, 12.0)])).mesh()
+  style = Style { join: each(Join.all), miter_limit: 1.0 }
+  mesh = Ribbon.new(line([(0.0, 0.0), (3.0, 4.0), (9.0, 12.0)]), style).mesh()
   expect mesh.triangles.size == 8 and area(mesh).is_near(30.0, 1e-9)
 }
 
 test "a complete reversal ends flat" {
-  mesh = Ribbon.new(line([(-10.0, 0.0), (0.0, 0.0), (-4.0, 0.0)])).mesh()
+  style = Style { join: each(Join.miter, :bevel), miter_limit: max_magnitude }
+  mesh = Ribbon.new(line([(-10.0, 0.0), (0.0, 0.0), (-4.0, 0.0)]), style).mesh()
   expect mesh.vertices.all(vertex => -10.0 <= vertex.x <= 0.0 and vertex.y.abs() <= 1.0)
   expect area(mesh) == 28.0
+}
+
+test "a slanted reversal has no miter either, whatever the limit" {
+  back_to = F64(each(-9..7))
+  points = line([(0.0, 0.0), (21.0, 49.0), (3.0 * back_to, 7.0 * back_to)])
+  expect Ribbon.new(points, Style { miter_limit: max_magnitude }).triangle_count == 9
+}
+
+test "a miter extends both edges to the same tip" {
+  turn = each(1.0, -1.0)
+  mesh = Ribbon.new(right_angle(turn)).mesh()
+  expect mesh.vertices.has(Vertex { x: 1.0, y: -turn, segment: 0, along: 11.0, across: -turn })
+  expect mesh.vertices.has(Vertex { x: 1.0, y: -turn, segment: 1, along: 9.0, across: -turn })
+  expect layers_at(mesh, 0.99, -0.98 * turn) == 1 and layers_at(mesh, 0.98, -0.99 * turn) == 1
+}
+
+test "a miter is kept up to the limit, and beveled beyond it" {
+  // A right angle's miter is the square root of 2.
+  kept = Ribbon.new(right_angle(1.0), Style { miter_limit: 2.0.sqrt() }).mesh()
+  cut = Ribbon.new(right_angle(1.0), Style { miter_limit: 1.414213562373 }).mesh()
+  expect has_vertex_at(kept, 1.0, -1.0)
+  expect cut.vertices == Ribbon.new(right_angle(1.0), Style { join: :bevel }).mesh().vertices
+}
+
+test "a corner where the width jumps is beveled" {
+  points = [point(-9.0, 0.0, 2.0), point(0.0, 0.0, 2.0), point(0.0, 0.0, 6.0), point(0.0, 9.0, 6.0)]
+  mesh = Ribbon.new(points).mesh()
+  expect has_vertex_at(mesh, 0.0, -1.0) and has_vertex_at(mesh, 3.0, 0.0)
+  expect area(mesh) == 18.0 + 54.0 + 1.5
+}
+
+test "a miter limit that's out of range is refused" {
+  style = Style { miter_limit: each(0.99, -4.0, 1.1e19, F64.infinity(), F64.nan()) }
+  expect Ribbon.new(right_angle(1.0), style) fails :bad_miter_limit
 }
