@@ -6,7 +6,9 @@ part of thick_lines
 // extends each segment's outer edge.
 type Joint = straight | miter(F64) | bevel
 
-type Corner { outside: Side, joint: Joint }
+// `trim` is how far both inner edges are cut back, to the place where they cross. Without it, the
+// segments overlap on the inside.
+type Corner { outside: Side, joint: Joint, trim: F64? = none }
 
 fn corner_between(incoming: Segment, outgoing: Segment, style: Style) -> Corner {
   (before, after) = (incoming.end, outgoing.start)
@@ -22,7 +24,13 @@ fn corner_between(incoming: Segment, outgoing: Segment, style: Style) -> Corner 
     :miter | :bevel => :bevel
   }
 
-  Corner { outside, joint }
+  // A trim may use half of a segment, which leaves the other half for its other end.
+  room = min(incoming.length, outgoing.length) / 2.0
+  if slant is some(ratio) and ratio * before.radius <= room {
+    Corner { outside, joint, trim: ratio * before.radius }
+  } else {
+    Corner { outside, joint }
+  }
 }
 
 // How far past a corner its outer edges meet, in radii, which is the tangent of half of the turn.
@@ -45,7 +53,8 @@ fn is_within_limit(slant: F64, miter_limit: F64) -> Bool {
 
 // How far past the corner the edges on one side meet. If they don't, each of them ends square.
 fn Corner.reach(self, side: Side) -> F64? {
-  if side == @outside and @joint is :miter(reach) { reach } else { none }
+  if side != @outside { return @trim.map(trim => -trim) }
+  if @joint is :miter(reach) { reach } else { none }
 }
 
 // The row that ends the segment before a corner.

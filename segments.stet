@@ -25,6 +25,10 @@ fn Row.on<T: Copy>(self, side: Side) -> T {
   }
 }
 
+fn Row.turned_around<T: Copy>(self) -> Row<T> {
+  Row { left: @right, center: @center, right: @left }
+}
+
 // A point that repeats the one before it has no direction, so it makes no segment.
 fn segments_between(points: [Point]) -> List<Segment> {
   var segments = List<Segment>(), along = 0.0
@@ -83,11 +87,23 @@ fn Section.square_row(self) -> Row<Vertex> { @row(side => @edge_vertex(side, 0.0
 fn Mesh.add_body(edit self, start_row: Row<Vertex>, end_row: Row<Vertex>) -> (Row<u32>, Row<u32>) {
   start = @add_row(start_row)
   end = @add_row(end_row)
-  @add_triangle(start.center, end.center, end.left)
-  @add_triangle(start.center, end.left, start.left)
-  @add_triangle(start.center, end.right, end.center)
-  @add_triangle(start.center, start.right, end.right)
+
+  // A trim can make a tapered quadrilateral concave. The diagonal that starts at the center of the
+  // wider end always stays inside it.
+  if start_row.left.across >= end_row.left.across {
+    @add_taper(start, end)
+  } else {
+    @add_taper(end.turned_around(), start.turned_around())
+  }
+
   (start, end)
+}
+
+fn Mesh.add_taper(edit self, wide: Row<u32>, narrow: Row<u32>) {
+  @add_triangle(wide.center, narrow.center, narrow.left)
+  @add_triangle(wide.center, narrow.left, wide.left)
+  @add_triangle(wide.center, narrow.right, narrow.center)
+  @add_triangle(wide.center, wide.right, narrow.right)
 }
 
 fn Mesh.add_row(edit self, row: Row<Vertex>) -> Row<u32> {

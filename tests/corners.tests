@@ -1,5 +1,5 @@
 import thick_lines { Join, Point, Ribbon, Style, Vertex, max_magnitude }
-import ./helpers { area, has_vertex_at, layers_at, line, point }
+import ./helpers { area, has_clockwise_triangle, has_vertex_at, layers_at, line, point }
 
 // Runs along the x axis to the origin, and then turns left if `turn` is 1, or right if it's -1.
 fn right_angle(turn: F64) -> List<Point> { line([(-10.0, 0.0), (0.0, 0.0), (0.0, 10.0 * turn)]) }
@@ -59,4 +59,24 @@ test "a corner where the width jumps is beveled" {
 test "a miter limit that's out of range is refused" {
   style = Style { miter_limit: each(0.99, -4.0, 1.1e19, F64.infinity(), F64.nan()) }
   expect Ribbon.new(right_angle(1.0), style) fails :bad_miter_limit
+}
+
+test "the inside of a corner is covered once" {
+  turn = each(1.0, -1.0)
+  mesh = Ribbon.new(right_angle(turn)).mesh()
+  expect has_vertex_at(mesh, -1.0, turn) and layers_at(mesh, -0.3, 0.6 * turn) == 1
+  expect area(mesh) == 40.0
+  expect area(Ribbon.new(right_angle(turn), Style { join: :bevel }).mesh()) == 39.5
+}
+
+test "segments that are too short to trim overlap, and leave no gap" {
+  mesh = Ribbon.new(line([(-10.0, 0.0), (0.0, 0.0), (0.0, 0.5)])).mesh()
+  expect layers_at(mesh, -0.3, 0.2) == 2 and layers_at(mesh, -0.3, 0.9) == 1
+  expect not has_clockwise_triangle(mesh)
+}
+
+test "a steep taper from a sharp corner doesn't fold over" {
+  points = [point(20.0, 5.0, 2.0), point(0.0, 0.0, 2.0), point(20.0, 0.0, 40.0)]
+  mesh = Ribbon.new(each(points, points.reversed())).mesh()
+  expect not has_clockwise_triangle(mesh)
 }

@@ -39,3 +39,10 @@ pub fn layers_at(mesh: Mesh, x: F64, y: F64) -> Int {
       and signed_area(c, a, x, y) > 0.0
   })
 }
+
+pub fn has_clockwise_triangle(mesh: Mesh) -> Bool {
+  mesh.triangles.any(triangle => {
+    (a, b, c) = vertices_of(mesh, triangle)
+    signed_area(a, b, c.x, c.y) < -1e-9
+  })
+}
