@@ -4,7 +4,10 @@ part of thick_lines
 
 // What fills the gap on the outside of a corner. A miter holds its reach, which is how far it
 // extends each segment's outer edge.
-type Joint = straight | miter(F64) | bevel
+type Joint = straight | miter(F64) | bevel | round(Arc)
+
+// An angle in radians, and the number of triangles that it's divided into.
+type Arc { angle: F64, steps: u16 }
 
 // `trim` is how far both inner edges are cut back, to the place where they cross. Without it, the
 // segments overlap on the inside.
@@ -22,6 +25,7 @@ fn corner_between(incoming: Segment, outgoing: Segment, style: Style) -> Corner 
     :miter if slant is some(ratio) and is_within_limit(ratio, style.miter_limit) =>
       :miter(ratio * before.radius)
     :miter | :bevel => :bevel
+    :round => :round(arc_between(before, after, style.round_steps))
   }
 
   // A trim may use half of a segment, which leaves the other half for its other end.
@@ -51,6 +55,23 @@ fn is_within_limit(slant: F64, miter_limit: F64) -> Bool {
   1.0 + slant * slant <= miter_limit * miter_limit
 }
 
+// Uses the fewest steps that are no coarser than those of half a circle.
+fn arc_between(before: Section, after: Section, round_steps: u16) -> Arc {
+  sine = before.direction.cross(after.direction).abs()
+  angle = sine.atan2(before.direction.dot(after.direction))
+  steps = (angle / pi * F64(round_steps)).ceil().to_int(0, round_steps)
+    else panic("a turn is at most half a circle")
+
+  // Even a turn that rounds to nothing needs a triangle, to close its crack.
+  Arc { angle, steps: u16(max(steps, 1)) }
+}
+
+// Returns the point after this many steps around a circle of radius 1 that starts at (1, 0).
+fn Arc.point(self, step: Int) -> Vec2<F64> {
+  angle = @angle * F64(step) / F64(@steps)
+  vec2(angle.cos(), angle.sin())
+}
+
 // How far past the corner the edges on one side meet. If they don't, each of them ends square.
 fn Corner.reach(self, side: Side) -> F64? {
   if side != @outside { return @trim.map(trim => -trim) }
@@ -77,6 +98,7 @@ fn Joint.steps(self) -> Int {
   match self {
     :straight | :miter(_) => 0
     :bevel => 1
+    :round(arc) => arc.steps
   }
 }
 
@@ -85,8 +107,26 @@ fn Joint.steps(self) -> Int {
 fn Mesh.add_joint(edit self, corner: Corner, before: Section, after: Section, end: Row<u32>) {
   if corner.joint.steps() == 0 { return }
   side = corner.outside
-  rim = Vertex { ..after.edge_vertex(side, 0.0), segment: before.segment }
-  @add_fan_triangle(side, end.center, end.on(side), @add_vertex(rim))
+  var from = end.on(side)
+  if corner.joint is :round(arc) {
+    for step in 1..Int(arc.steps) {
+      to = @add_vertex(rim_vertex(before, after, side, arc, step))
+      @add_fan_triangle(side, end.center, from, to)
+      from = to
+    }
+  }
+
+  last = Vertex { ..after.edge_vertex(side, 0.0), segment: before.segment }
+  @add_fan_triangle(side, end.center, from, @add_vertex(last))
+}
+
+// The nearest place on the center line is the corner itself, so distances are measured from there.
+// If the width jumps, the rim spirals from one radius to the other.
+fn rim_vertex(before: Section, after: Section, side: Side, arc: Arc, step: Int) -> Vertex {
+  radius = before.radius + (after.radius - before.radius) * (F64(step) / F64(arc.steps))
+  offset = arc.point(step) * radius
+  on_rim = before.vertex(offset.y, side.sign * offset.x)
+  Vertex { ..on_rim, along: before.along, across: side.sign * radius }
 }
 
 // A fan that starts on the right sweeps counterclockwise, and one on the left sweeps clockwise.

@@ -6,6 +6,7 @@ pub module
 
 part segments, corners, meshes
 
+import math { pi }
 import vectors { Vec2, vec2 }
 
 // The largest coordinate, width or miter limit. Within it, a mesh is finite even as the 32-bit
@@ -19,17 +20,24 @@ pub const max_vertices = 1 << 32
 pub data Point { x: F64, y: F64, width: F64 }
 
 // The shape of the outside of a corner.
-pub type Join = miter | bevel
+pub type Join = miter | bevel | round
 
 pub data Style {
   join: Join = :miter,
   // How far a miter's tip may be from its point, in half widths, as in SVG. A corner that would
   // exceed it is beveled.
   miter_limit: F64 = 4.0,
+  // The number of triangles in half a circle, which is at least 2.
+  round_steps: u16 = 16,
 }
 
 // The number in a case is the index of the first point that's at fault.
-pub type Problem = bad_position(Size) | bad_width(Size) | bad_miter_limit | too_many_vertices
+pub type Problem =
+  | bad_position(Size)
+  | bad_width(Size)
+  | bad_miter_limit
+  | bad_round_steps
+  | too_many_vertices
 
 Problem is Shown {
   fn text(self) -> Text {
@@ -37,6 +45,7 @@ Problem is Shown {
       :bad_position(index) => "point {index} needs coordinates from -1e19 to 1e19"
       :bad_width(index) => "point {index} needs a width from 0 to 1e19"
       :bad_miter_limit => "the miter limit has to be from 1 to 1e19"
+      :bad_round_steps => "half a circle needs at least 2 steps"
       :too_many_vertices => "the mesh would have more than {max_vertices} vertices"
     }
   }
@@ -52,6 +61,7 @@ pub type Ribbon {
 
 pub fn Ribbon.new(points: [Point], style: Style = Style {}) -> Ribbon fails Problem {
   if not style.has_valid_miter_limit() { fail :bad_miter_limit }
+  if style.round_steps < 2 { fail :bad_round_steps }
   for index, point in points {
     if not point.has_valid_position() { fail :bad_position(index) }
     if not point.has_valid_width() { fail :bad_width(index) }

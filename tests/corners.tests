@@ -1,3 +1,4 @@
+import math { pi }
 import thick_lines { Join, Point, Ribbon, Style, Vertex, max_magnitude }
 import ./helpers { area, has_clockwise_triangle, has_vertex_at, layers_at, line, point }
 
@@ -79,4 +80,41 @@ test "a steep taper from a sharp corner doesn't fold over" {
   points = [point(20.0, 5.0, 2.0), point(0.0, 0.0, 2.0), point(20.0, 0.0, 40.0)]
   mesh = Ribbon.new(each(points, points.reversed())).mesh()
   expect not has_clockwise_triangle(mesh)
+}
+
+test "a round join is an arc around the corner" {
+  turn = each(1.0, -1.0)
+  mesh = Ribbon.new(right_angle(turn), Style { join: :round, round_steps: 6 }).mesh()
+  expect has_vertex_at(mesh, 0.5, -turn * 0.75.sqrt())
+  expect has_vertex_at(mesh, 0.75.sqrt(), -0.5 * turn)
+  expect mesh.triangles.size == 8 + 3 and area(mesh).is_near(39.0 + 3.0 * 0.25, 1e-9)
+
+  rim = mesh.vertices.filter(vertex => vertex.segment == 0 and vertex.x > 0.0)
+  expect rim.size == 3 and rim.all(vertex => vertex.along == 10.0 and vertex.across == -turn)
+}
+
+test "a round join makes half a circle at a reversal" {
+  points = line([(-10.0, 0.0), (0.0, 0.0), (-4.0, 0.0)])
+  mesh = Ribbon.new(points, Style { join: :round, round_steps: 1000 }).mesh()
+  expect has_vertex_at(mesh, 1.0, 0.0) and area(mesh).is_near(28.0 + pi / 2.0, 1e-5)
+  expect mesh.triangles.size == 8 + 1000
+}
+
+test "a round join blends the widths on each side of a jump" {
+  points = [point(-9.0, 0.0, 2.0), point(0.0, 0.0, 2.0), point(0.0, 0.0, 6.0), point(0.0, 9.0, 6.0)]
+  mesh = Ribbon.new(points, Style { join: :round }).mesh()
+  expect has_vertex_at(mesh, 2.0.sqrt(), -(2.0.sqrt()))
+}
+
+test "half a circle needs two steps" {
+  expect Ribbon.new(right_angle(1.0), Style { round_steps: each(0, 1) }) fails :bad_round_steps
+  expect Ribbon.new(right_angle(1.0), Style { round_steps: 2 }) succeeds
+}
+
+test "a mesh that a u32 can't number is refused before it's built" {
+  // With these, each reversal takes 65,536 vertices, counting the body before it.
+  style = Style { join: :round, round_steps: 65_530 }
+  points = List.filled_by(65_538, i => point(F64(i % 2), 0.0, 1.0))
+  expect Ribbon.new(points[1..], style).vertex_count == (1 << 32) - 65_530
+  expect Ribbon.new(points, style) fails :too_many_vertices
 }
