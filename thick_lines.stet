@@ -4,7 +4,7 @@
 
 pub module
 
-part segments, corners, meshes
+part segments, corners, caps, meshes
 
 import math { pi }
 import vectors { Vec2, vec2 }
@@ -22,8 +22,13 @@ pub data Point { x: F64, y: F64, width: F64 }
 // The shape of the outside of a corner.
 pub type Join = miter | bevel | round
 
+// The shape of an end. A butt stops at the point, and the others go half a width past it.
+pub type Cap = butt | square | round
+
 pub data Style {
   join: Join = :miter,
+  start_cap: Cap = :butt,
+  end_cap: Cap = :butt,
   // How far a miter's tip may be from its point, in half widths, as in SVG. A corner that would
   // exceed it is beveled.
   miter_limit: F64 = 4.0,
@@ -53,6 +58,7 @@ Problem is Shown {
 
 // A line whose shape has been decided, so that the size of its mesh is known before it's built.
 pub type Ribbon {
+  style: Style,
   segments: List<Segment>,
   corners: List<Corner>,  // Corner i is at the end of segment i.
   pub readonly vertex_count: Size,
@@ -73,19 +79,29 @@ pub fn Ribbon.new(points: [Point], style: Style = Style {}) -> Ribbon fails Prob
   })
 
   joint_steps = corners.sum(corner => corner.joint.steps())
-  vertex_count = body_vertices * segments.size + joint_steps
+  var vertex_count = body_vertices * segments.size + joint_steps
+  var triangle_count = body_triangles * segments.size + joint_steps
+  if not segments.is_empty() {
+    for cap in [style.start_cap, style.end_cap] {
+      vertex_count += cap.vertex_count(style.round_steps)
+      triangle_count += cap.triangle_count(style.round_steps)
+    }
+  }
+
   if vertex_count > max_vertices { fail :too_many_vertices }
-  triangle_count = body_triangles * segments.size + joint_steps
-  Ribbon { segments, corners, vertex_count, triangle_count }
+  Ribbon { style, segments, corners, vertex_count, triangle_count }
 }
 
 pub fn Ribbon.mesh(self) -> Mesh {
   var mesh = Mesh.new()
   mesh.reserve(@vertex_count, @triangle_count)
   for i, segment in @segments {
-    (_, end) = mesh.add_body(@start_row(i), @end_row(i))
+    (start, end) = mesh.add_body(@start_row(i), @end_row(i))
+    if i == 0 { mesh.add_cap(:start, segment.start, start, @style) }
     if @corners.get(i) is some(corner) {
       mesh.add_joint(corner, segment.end, @segments[i + 1].start, end)
+    } else {
+      mesh.add_cap(:finish, segment.end, end, @style)
     }
   }
 

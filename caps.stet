@@ -1,0 +1,51 @@
+// The two ends of a line.
+
+part of thick_lines
+
+// `outward` is the way that a cap extends, along its segment's direction.
+table End | outward: F64 {
+  start   | -1.0
+  finish  | 1.0
+}
+
+// A cap is a fan from one edge of the line to the other. This counts the vertices between them.
+fn Cap.vertex_count(self, round_steps: u16) -> Int {
+  match self {
+    :butt => 0
+    :square => 2
+    :round => Int(round_steps) - 1
+  }
+}
+
+fn Cap.triangle_count(self, round_steps: u16) -> Int {
+  if self is :butt { 0 } else { @vertex_count(round_steps) + 1 }
+}
+
+fn Mesh.add_cap(edit self, end: End, section: Section, row: Row<u32>, style: Style) {
+  cap = style.cap_at(end)
+  if cap is :butt { return }
+  edges = if end is :start { row.turned_around() } else { row }
+  var from = edges.right
+  for step in 1..cap.triangle_count(style.round_steps) {
+    // The rim runs from (1, 0) to (-1, 0), where y points out of the line.
+    on_rim = if cap is :round {
+      Arc { angle: pi, steps: style.round_steps }.point(step)
+    } else {
+      vec2(if step == 1 { 1.0 } else { -1.0 }, 1.0)
+    }
+
+    offset = on_rim * (end.outward * section.radius)
+    to = @add_vertex(section.vertex(offset.y, -offset.x))
+    @add_triangle(edges.center, from, to)
+    from = to
+  }
+
+  @add_triangle(edges.center, from, edges.left)
+}
+
+fn Style.cap_at(self, end: End) -> Cap {
+  match end {
+    :start => @start_cap
+    :finish => @end_cap
+  }
+}

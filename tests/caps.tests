@@ -1,0 +1,36 @@
+import math { pi }
+import thick_lines { Cap, Ribbon, Style, Vertex }
+import ./helpers { area, has_clockwise_triangle, has_vertex_at, line, point }
+
+test "a square cap extends an end by half of its width" {
+  points = [point(0.0, 0.0, 2.0), point(10.0, 0.0, 6.0)]
+  mesh = Ribbon.new(points, Style { start_cap: :square, end_cap: :square }).mesh()
+  side = each(1.0, -1.0)
+  expect mesh.vertices.has(Vertex { x: -1.0, y: side, segment: 0, along: -1.0, across: side })
+  expect mesh.vertices.has(Vertex {
+    x: 13.0,
+    y: 3.0 * side,
+    segment: 0,
+    along: 13.0,
+    across: 3.0 * side,
+  })
+
+  expect area(mesh) == 2.0 + 40.0 + 18.0
+}
+
+test "a round cap is half a circle, at just the end that asks for it" {
+  points = line([(0.0, 0.0), (0.0, 10.0)])
+  start = Ribbon.new(points, Style { start_cap: :round, round_steps: 1000 }).mesh()
+  end = Ribbon.new(points, Style { end_cap: :round, round_steps: 1000 }).mesh()
+  expect has_vertex_at(start, 0.0, -1.0) and not has_vertex_at(start, 0.0, 11.0)
+  expect has_vertex_at(end, 0.0, 11.0) and not has_vertex_at(end, 0.0, -1.0)
+  expect [start, end].all(mesh => area(mesh).is_near(20.0 + pi / 2.0, 1e-5))
+}
+
+test "the quoted counts include the caps" {
+  style = Style { start_cap: each(Cap.all), end_cap: each(Cap.all), round_steps: each(2, 3, 16) }
+  ribbon = Ribbon.new(line([(0.0, 0.0), (5.0, 0.0), (5.0, 5.0)]), style)
+  mesh = ribbon.mesh()
+  expect (mesh.vertices.size, mesh.triangles.size) == (ribbon.vertex_count, ribbon.triangle_count)
+  expect not has_clockwise_triangle(mesh)
+}
