@@ -66,6 +66,12 @@ fn Point.section(self, segment: Size, direction: Vec2<F64>, along: F64) -> Secti
   Section { segment, center: @position(), direction, radius: @width / 2.0, along }
 }
 
+// A segment of no length, for a line that never moves, so that its caps can show where it is.
+fn Point.dot(self) -> Segment {
+  section = @section(0, vec2(1.0, 0.0), 0.0)
+  Segment { start: section, end: section, length: 0.0 }
+}
+
 // The vertex that's `ahead` of the center in the segment's direction, and `across` to its left.
 fn Section.vertex(self, ahead: F64, across: F64) -> Vertex {
   position = @center + (@direction * ahead + @direction.perpendicular() * across)

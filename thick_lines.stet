@@ -73,7 +73,12 @@ pub fn Ribbon.new(points: [Point], style: Style = Style {}) -> Ribbon fails Prob
     if not point.has_valid_width() { fail :bad_width(index) }
   }
 
-  segments = segments_between(points)
+  var segments = segments_between(points)
+  has_cap = style.start_cap is not :butt or style.end_cap is not :butt
+  if segments.is_empty() and has_cap and points.max_by(point => point.width) is some(widest) {
+    segments.push(widest.dot())
+  }
+
   corners = List.filled_by(max(segments.size - 1, 0), i => {
     corner_between(segments[i], segments[i + 1], style)
   })

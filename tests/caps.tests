@@ -34,3 +34,20 @@ test "the quoted counts include the caps" {
   expect (mesh.vertices.size, mesh.triangles.size) == (ribbon.vertex_count, ribbon.triangle_count)
   expect not has_clockwise_triangle(mesh)
 }
+
+test "a line that never moves is a dot of its greatest width" {
+  points = [point(5.0, 7.0, 4.0), point(5.0, 7.0, 1.0)].first_items(each(1, 2)).reversed()
+  square = Ribbon.new(points, Style { start_cap: :square, end_cap: :square }).mesh()
+  expect area(square) == 16.0
+    and has_vertex_at(square, 3.0, 5.0)
+    and has_vertex_at(square, 7.0, 9.0)
+
+  round = Ribbon.new(points, Style { start_cap: :round, end_cap: :round, round_steps: 1000 }).mesh()
+  expect area(round).is_near(4.0 * pi, 1e-4)
+}
+
+test "a line with no points has no caps" {
+  ribbon = Ribbon.new([], Style { start_cap: each(Cap.all), end_cap: each(Cap.all) })
+  expect ribbon.vertex_count == 0 and ribbon.triangle_count == 0
+  expect ribbon.mesh().vertices.is_empty()
+}

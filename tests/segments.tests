@@ -24,7 +24,7 @@ test "a repeated point adds nothing, and segments keep the caller's numbers" {
     == [(1, 0.0), (1, 5.0), (3, 5.0), (3, 10.0)]
 }
 
-test "a line with no length has an empty mesh" {
+test "a line with no length and no caps has an empty mesh" {
   ribbon = Ribbon.new(line([(1.0, 2.0)]).repeat(each(0, 1, 3)))
   expect ribbon.vertex_count == 0 and ribbon.triangle_count == 0
   expect ribbon.mesh().vertices.is_empty() and ribbon.mesh().triangles.is_empty()
