@@ -23,6 +23,12 @@ pub fn Mesh.reserve(edit self, vertex_count: Size, triangle_count: Size) {
   @triangles.reserve(triangle_count)
 }
 
+// Empties the mesh, and keeps its memory for the next frame.
+pub fn Mesh.clear(edit self) {
+  @triangles.clear()
+  @vertices.clear()
+}
+
 // Returns the new vertex's index.
 fn Mesh.add_vertex(edit self, vertex: Vertex) -> u32 {
   index = u32(@vertices.size)

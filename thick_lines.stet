@@ -99,18 +99,28 @@ pub fn Ribbon.new(points: [Point], style: Style = Style {}) -> Ribbon fails Prob
 
 pub fn Ribbon.mesh(self) -> Mesh {
   var mesh = Mesh.new()
-  mesh.reserve(@vertex_count, @triangle_count)
-  for i, segment in @segments {
-    (start, end) = mesh.add_body(@start_row(i), @end_row(i))
-    if i == 0 { mesh.add_cap(:start, segment.start, start, @style) }
-    if @corners.get(i) is some(corner) {
-      mesh.add_joint(corner, segment.end, @segments[i + 1].start, end)
+  mesh.add_ribbon(self)
+  mesh
+}
+
+// Adds a ribbon after what the mesh already has, so that many lines can be drawn together. If it
+// fails, the mesh is unchanged.
+pub fn Mesh.add(edit self, ribbon: Ribbon) fails Problem {
+  if @vertices.size + ribbon.vertex_count > max_vertices { fail :too_many_vertices }
+  @add_ribbon(ribbon)
+}
+
+fn Mesh.add_ribbon(edit self, ribbon: Ribbon) {
+  @reserve(ribbon.vertex_count, ribbon.triangle_count)
+  for i, segment in ribbon.segments {
+    (start, end) = @add_body(ribbon.start_row(i), ribbon.end_row(i))
+    if i == 0 { @add_cap(:start, segment.start, start, ribbon.style) }
+    if ribbon.corners.get(i) is some(corner) {
+      @add_joint(corner, segment.end, ribbon.segments[i + 1].start, end)
     } else {
-      mesh.add_cap(:finish, segment.end, end, @style)
+      @add_cap(:finish, segment.end, end, ribbon.style)
     }
   }
-
-  mesh
 }
 
 fn Ribbon.start_row(self, i: Size) -> Row<Vertex> {
