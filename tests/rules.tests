@@ -1,0 +1,117 @@
+// The rules in NOTES.md, tried on lines whose width changes.
+import thick_lines { Cap, Join, Mesh, Point, Ribbon, Style, Vertex, max_magnitude }
+import ./helpers { has_clockwise_triangle, layers_at, point, vertices_of }
+
+type Small = Int where 0 <= it <= 8
+type Steps = u16 where 2 <= it <= 9
+data Sketch { points: List<(Small, Small, Small)>, join: Join, caps: (Cap, Cap), steps: Steps }
+
+fn style_of(sketch: Sketch, miter_limit: F64) -> Style {
+  (start_cap, end_cap) = sketch.caps
+  Style { join: sketch.join, start_cap, end_cap, miter_limit, round_steps: sketch.steps }
+}
+
+fn points_of(sketch: Sketch) -> List<Point> {
+  sketch.points.map(((x, y, width)) => point(F64(x), F64(y), F64(width) / 2.0))
+}
+
+fn moves(points: [Point]) -> Bool { points.any(at => (at.x, at.y) != (points[0].x, points[0].y)) }
+
+fn length(from: Point, to: Point) -> F64 { (to.x - from.x).hypot(to.y - from.y) }
+
+// Where a vertex is in its own segment's frame: ahead of its first point, and to its left.
+fn offset_in_segment(points: [Point], vertex: Vertex) -> (F64, F64) {
+  (from, to) = (points[vertex.segment], points[vertex.segment + 1])
+  (dx, dy) = ((to.x - from.x) / length(from, to), (to.y - from.y) / length(from, to))
+  (x, y) = (vertex.x - from.x, vertex.y - from.y)
+  (x * dx + y * dy, y * dx - x * dy)
+}
+
+test "every vertex has its true distances" (sketch: Sketch) {
+  points = points_of(sketch)
+  if not moves(points) { return }
+  mesh = Ribbon.new(points, style_of(sketch, 4.0)).mesh()
+  for vertex in mesh.vertices {
+    var before = 0.0
+    for i in 0..vertex.segment { before += length(points[i], points[i + 1]) }
+    segment_length = length(points[vertex.segment], points[vertex.segment + 1])
+    (ahead, left) = offset_in_segment(points, vertex)
+
+    // A bevel's or a round join's vertex is measured from the corner, and any other from its
+    // segment.
+    is_in_fan = vertex.along.is_near(before + segment_length, 1e-9)
+      and vertex.across.abs().is_near((ahead - segment_length).hypot(left), 1e-9)
+    expect is_in_fan
+      or (vertex.along.is_near(before + ahead, 1e-9) and vertex.across.is_near(left, 1e-9))
+  }
+
+  for triangle in mesh.triangles {
+    (a, b, c) = vertices_of(mesh, triangle)
+    expect a.segment == b.segment and b.segment == c.segment
+  }
+}
+
+test "no spike goes further from the line than the limit allows" (sketch: Sketch, quarters: Small) {
+  points = points_of(sketch)
+  if not moves(points) { return }
+  limit = 1.0 + F64(quarters) / 4.0
+  style = Style { ..style_of(sketch, limit), start_cap: :round, end_cap: :round }
+  radius = (points.map(at => at.width).max() else 0.0) / 2.0
+  for vertex in Ribbon.new(points, style).mesh().vertices {
+    (ahead, left) = offset_in_segment(points, vertex)
+    nearest = ahead.clamp(0.0, length(points[vertex.segment], points[vertex.segment + 1]))
+    expect (ahead - nearest).hypot(left) <= limit * radius + 1e-9
+  }
+}
+
+test "a tapered line covers its center, and no triangle is folded over" (sketch: Sketch) {
+  points = points_of(sketch)
+  mesh = Ribbon.new(points, style_of(sketch, 20.0)).mesh()
+  expect not has_clockwise_triangle(mesh)
+  for i in 1..points.size {
+    (from, to) = (points[i - 1], points[i])
+    if length(from, to) == 0.0 or from.width + to.width == 0.0 { continue }
+    for part in [0.03, 0.51, 0.97] {
+      for side in [1e-5, -1e-5] {
+        (dx, dy) = (to.x - from.x, to.y - from.y)
+        expect layers_at(mesh, from.x + dx * part - dy * side, from.y + dy * part + dx * side) > 0
+      }
+    }
+  }
+}
+
+// The edges that no other triangle shares, bit for bit.
+fn outline(mesh: Mesh) -> List<(Vertex, Vertex)> {
+  var edges = List<(Vertex, Vertex)>()
+  for triangle in mesh.triangles {
+    (a, b, c) = vertices_of(mesh, triangle)
+    edges.extend([(a, b), (b, c), (c, a)])
+  }
+
+  edges.filter(((a, b)) => not edges.any(((c, d)) => (a.x, a.y, b.x, b.y) == (d.x, d.y, c.x, c.y)))
+}
+
+test "a winding line has no crack for a pixel to fall through" {
+  points =
+    List.filled_by(12, i => point(F64(i) * 7.1, 5.3 * F64(i * i).sin(), 1.0 + F64(i % 3) / 3.0))
+  mesh =
+    Ribbon.new(points, Style { join: each(Join.all), start_cap: :round, end_cap: :square }).mesh()
+
+  // A crack would reach the center line, which the caps keep away from the outline.
+  expect outline(mesh).all(((a, b)) => a.across != 0.0 and b.across != 0.0)
+}
+
+const extremes = [0.0, 5e-324, 1e-200, 1e-19, 1.0, 1.0000000000000002, 1e10, 9.9e18, max_magnitude]
+
+test "extreme numbers give a finite mesh of the quoted size" (sketch: Sketch, limit: Small) {
+  points = sketch.points.map(((x, y, width)) => {
+    point(extremes[x] * if y % 2 == 0 { 1.0 } else { -1.0 }, extremes[y], extremes[width])
+  })
+
+  ribbon = Ribbon.new(points, style_of(sketch, max(extremes[limit], 1.0)))
+  mesh = ribbon.mesh()
+  expect (mesh.vertices.size, mesh.triangles.size) == (ribbon.vertex_count, ribbon.triangle_count)
+  for vertex in mesh.vertices {
+    expect [vertex.x, vertex.y, vertex.along, vertex.across].all(number => F32(number).is_finite())
+  }
+}
