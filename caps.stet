@@ -9,24 +9,29 @@ table End | outward: F64 {
 }
 
 // A cap is a fan from one edge of the line to the other. This counts the vertices between them.
-fn Cap.vertex_count(self, round_steps: u16) -> Int {
-  match self {
+fn Style.cap_vertices(self, end: End) -> Int {
+  match @cap_at(end) {
     :butt => 0
     :square => 2
-    :round => Int(round_steps) - 1
+    :round => Int(@round_steps) - 1
   }
 }
 
-fn Cap.triangle_count(self, round_steps: u16) -> Int {
-  if self is :butt { 0 } else { @vertex_count(round_steps) + 1 }
+fn Style.cap_triangles(self, end: End) -> Int {
+  if @cap_at(end) is :butt { 0 } else { @cap_vertices(end) + 1 }
 }
 
 fn Mesh.add_cap(edit self, end: End, section: Section, row: Row<u32>, style: Style) {
+  proved require style.round_steps >= 2 and @has_room(style.cap_vertices(end)) and @has_row(row)
+  claim @has_grown(old self, style.cap_vertices(end), style.cap_triangles(end))
+
   cap = style.cap_at(end)
   if cap is :butt { return }
   edges = if end is :start { row.turned_around() } else { row }
   var from = edges.right
-  for step in 1..cap.triangle_count(style.round_steps) {
+  for step in 1..style.cap_triangles(end) {
+    invariant @has_grown(old self, step - 1, step - 1) and from < @vertices.size
+
     // The rim runs from (1, 0) to (-1, 0), where y points out of the line.
     on_rim = if cap is :round {
       Arc { angle: pi, steps: style.round_steps }.point(step)

@@ -7,7 +7,7 @@ part of thick_lines
 type Joint = straight | miter(F64) | bevel | round(Arc)
 
 // An angle in radians, and the number of triangles that it's divided into.
-type Arc { angle: F64, steps: u16 }
+type Arc { angle: F64, steps: u16 } where steps >= 1
 
 // `trim` is how far both inner edges are cut back, to the place where they cross. Without it, the
 // segments overlap on the inside.
@@ -94,7 +94,7 @@ fn Corner.row_after(self, before: Section, after: Section) -> Row<Vertex> {
 }
 
 // The number of triangles that a joint adds, which is also its number of vertices.
-fn Joint.steps(self) -> Int {
+fn Joint.steps(self) -> u16 {
   match self {
     :straight | :miter(_) => 0
     :bevel => 1
@@ -102,14 +102,21 @@ fn Joint.steps(self) -> Int {
   }
 }
 
+spec fn joint_steps(corners: [Corner]) -> Int { corners.sum(corner => Int(corner.joint.steps())) }
+
 // Fills the outside of a corner with a fan around its center. `end` is the row that ends the
 // segment before it, which the fan belongs to.
 fn Mesh.add_joint(edit self, corner: Corner, before: Section, after: Section, end: Row<u32>) {
+  proved require @has_room(corner.joint.steps()) and @has_row(end)
+  claim @has_grown(old self, corner.joint.steps(), corner.joint.steps())
+
   if corner.joint.steps() == 0 { return }
   side = corner.outside
   var from = end.on(side)
   if corner.joint is :round(arc) {
     for step in 1..Int(arc.steps) {
+      invariant @has_grown(old self, step - 1, step - 1) and from < @vertices.size
+
       to = @add_vertex(rim_vertex(before, after, side, arc, step))
       @add_fan_triangle(side, end.center, from, to)
       from = to
@@ -131,6 +138,9 @@ fn rim_vertex(before: Section, after: Section, side: Side, arc: Arc, step: Int) 
 
 // A fan that starts on the right sweeps counterclockwise, and one on the left sweeps clockwise.
 fn Mesh.add_fan_triangle(edit self, side: Side, center: u32, from: u32, to: u32) {
+  proved require center < @vertices.size and from < @vertices.size and to < @vertices.size
+  claim @has_grown(old self, 0, 1)
+
   match side {
     :left => @add_triangle(center, to, from)
     :right => @add_triangle(center, from, to)

@@ -14,6 +14,10 @@ pub data Vertex {
 pub data Triangle { a: u32, b: u32, c: u32 }
 
 pub type Mesh { pub readonly vertices: List<Vertex>, pub readonly triangles: List<Triangle> }
+  claim @vertices.size <= max_vertices
+  claim every triangle in @triangles {
+    max(triangle.a, max(triangle.b, triangle.c)) < @vertices.size
+  }
 
 pub fn Mesh.new() -> Mesh { Mesh { vertices: [], triangles: [] } }
 
@@ -31,9 +35,30 @@ pub fn Mesh.clear(edit self) {
 
 // Returns the new vertex's index.
 fn Mesh.add_vertex(edit self, vertex: Vertex) -> u32 {
+  proved require @has_room(1)
+  claim result == old @vertices.size and @has_grown(old self, 1, 0)
+
   index = u32(@vertices.size)
   @vertices.push(vertex)
   index
 }
 
-fn Mesh.add_triangle(edit self, a: u32, b: u32, c: u32) { @triangles.push(Triangle { a, b, c }) }
+fn Mesh.add_triangle(edit self, a: u32, b: u32, c: u32) {
+  proved require a < @vertices.size and b < @vertices.size and c < @vertices.size
+  claim @has_grown(old self, 0, 1)
+
+  @triangles.push(Triangle { a, b, c })
+}
+
+spec fn Mesh.has_room(self, vertex_count: Int) -> Bool {
+  @vertices.size + vertex_count <= max_vertices
+}
+
+spec fn Mesh.has_row(self, row: Row<u32>) -> Bool {
+  row.left < @vertices.size and row.center < @vertices.size and row.right < @vertices.size
+}
+
+pub spec fn Mesh.has_grown(self, before: Mesh, vertex_count: Int, triangle_count: Int) -> Bool {
+  @vertices.size == before.vertices.size + vertex_count
+    and @triangles.size == before.triangles.size + triangle_count
+}

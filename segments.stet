@@ -91,6 +91,10 @@ fn Section.square_row(self) -> Row<Vertex> { @row(side => @edge_vertex(side, 0.0
 // A body is two quadrilaterals, one on each side of the center line. Returns the indexes of
 // its two rows.
 fn Mesh.add_body(edit self, start_row: Row<Vertex>, end_row: Row<Vertex>) -> (Row<u32>, Row<u32>) {
+  proved require @has_room(body_vertices)
+  claim @has_grown(old self, body_vertices, body_triangles)
+  claim @has_row(result.0) and @has_row(result.1)
+
   start = @add_row(start_row)
   end = @add_row(end_row)
 
@@ -106,6 +110,9 @@ fn Mesh.add_body(edit self, start_row: Row<Vertex>, end_row: Row<Vertex>) -> (Ro
 }
 
 fn Mesh.add_taper(edit self, wide: Row<u32>, narrow: Row<u32>) {
+  proved require @has_row(wide) and @has_row(narrow)
+  claim @has_grown(old self, 0, body_triangles)
+
   @add_triangle(wide.center, narrow.center, narrow.left)
   @add_triangle(wide.center, narrow.left, wide.left)
   @add_triangle(wide.center, narrow.right, narrow.center)
@@ -113,6 +120,9 @@ fn Mesh.add_taper(edit self, wide: Row<u32>, narrow: Row<u32>) {
 }
 
 fn Mesh.add_row(edit self, row: Row<Vertex>) -> Row<u32> {
+  proved require @has_room(3)
+  claim @has_grown(old self, 3, 0) and @has_row(result)
+
   Row {
     left: @add_vertex(row.left),
     center: @add_vertex(row.center),

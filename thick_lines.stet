@@ -4,6 +4,8 @@
 
 pub module
 
+must only panic explicitly
+
 part segments, corners, caps, meshes
 
 import math { pi }
@@ -64,6 +66,24 @@ pub type Ribbon {
   pub readonly vertex_count: Size,
   pub readonly triangle_count: Size,
 }
+  claim @style.round_steps >= 2 and @corners.size == max(@segments.size - 1, 0)
+  claim @vertex_count <= max_vertices
+  claim @vertex_count
+    == body_vertices * @segments.size
+      + joint_steps(@corners)
+      + if @segments.is_empty() {
+        0
+      } else {
+        @style.cap_vertices(:start) + @style.cap_vertices(:finish)
+      }
+  claim @triangle_count
+    == body_triangles * @segments.size
+      + joint_steps(@corners)
+      + if @segments.is_empty() {
+        0
+      } else {
+        @style.cap_triangles(:start) + @style.cap_triangles(:finish)
+      }
 
 pub fn Ribbon.new(points: [Point], style: Style = Style {}) -> Ribbon fails Problem {
   if not style.has_valid_miter_limit() { fail :bad_miter_limit }
@@ -79,18 +99,18 @@ pub fn Ribbon.new(points: [Point], style: Style = Style {}) -> Ribbon fails Prob
     segments.push(widest.dot())
   }
 
+  // Refusing this early also keeps the sums below from overflowing.
+  if segments.size > max_vertices { fail :too_many_vertices }
   corners = List.filled_by(max(segments.size - 1, 0), i => {
     corner_between(segments[i], segments[i + 1], style)
   })
 
-  joint_steps = corners.sum(corner => corner.joint.steps())
-  var vertex_count = body_vertices * segments.size + joint_steps
-  var triangle_count = body_triangles * segments.size + joint_steps
+  steps = corners.sum(corner => Int(corner.joint.steps()))
+  var vertex_count = body_vertices * segments.size + steps
+  var triangle_count = body_triangles * segments.size + steps
   if not segments.is_empty() {
-    for cap in [style.start_cap, style.end_cap] {
-      vertex_count += cap.vertex_count(style.round_steps)
-      triangle_count += cap.triangle_count(style.round_steps)
-    }
+    vertex_count += style.cap_vertices(:start) + style.cap_vertices(:finish)
+    triangle_count += style.cap_triangles(:start) + style.cap_triangles(:finish)
   }
 
   if vertex_count > max_vertices { fail :too_many_vertices }
@@ -98,6 +118,8 @@ pub fn Ribbon.new(points: [Point], style: Style = Style {}) -> Ribbon fails Prob
 }
 
 pub fn Ribbon.mesh(self) -> Mesh {
+  claim result.vertices.size == @vertex_count and result.triangles.size == @triangle_count
+
   var mesh = Mesh.new()
   mesh.add_ribbon(self)
   mesh
@@ -106,13 +128,24 @@ pub fn Ribbon.mesh(self) -> Mesh {
 // Adds a ribbon after what the mesh already has, so that many lines can be drawn together. If it
 // fails, the mesh is unchanged.
 pub fn Mesh.add(edit self, ribbon: Ribbon) fails Problem {
+  claim fails == (old @vertices.size + ribbon.vertex_count > max_vertices)
+  claim if fails { identical(self, old self) }
+  claim if succeeds {
+    @has_grown(old self, ribbon.vertex_count, ribbon.triangle_count)
+  }
+
   if @vertices.size + ribbon.vertex_count > max_vertices { fail :too_many_vertices }
   @add_ribbon(ribbon)
 }
 
 fn Mesh.add_ribbon(edit self, ribbon: Ribbon) {
+  proved require @has_room(ribbon.vertex_count)
+  claim @has_grown(old self, ribbon.vertex_count, ribbon.triangle_count)
+
   @reserve(ribbon.vertex_count, ribbon.triangle_count)
   for i, segment in ribbon.segments {
+    invariant @has_grown(old self, ribbon.vertices_before(i), ribbon.triangles_before(i))
+
     (start, end) = @add_body(ribbon.start_row(i), ribbon.end_row(i))
     if i == 0 { @add_cap(:start, segment.start, start, ribbon.style) }
     if ribbon.corners.get(i) is some(corner) {
@@ -124,11 +157,15 @@ fn Mesh.add_ribbon(edit self, ribbon: Ribbon) {
 }
 
 fn Ribbon.start_row(self, i: Size) -> Row<Vertex> {
+  require i < @segments.size
+
   start = @segments[i].start
   if i == 0 { start.square_row() } else { @corners[i - 1].row_after(@segments[i - 1].end, start) }
 }
 
 fn Ribbon.end_row(self, i: Size) -> Row<Vertex> {
+  require i < @segments.size
+
   end = @segments[i].end
   if @corners.get(i) is some(corner) { corner.row_before(end) } else { end.square_row() }
 }
@@ -141,3 +178,16 @@ fn Point.has_valid_position(self) -> Bool {
 fn Point.has_valid_width(self) -> Bool { 0.0 <= @width <= max_magnitude }
 
 fn Style.has_valid_miter_limit(self) -> Bool { 1.0 <= @miter_limit <= max_magnitude }
+
+// What the first `done` segments add to a mesh, with their joints and caps.
+spec fn Ribbon.vertices_before(self, done: Int) -> Int {
+  if done >= @segments.size { return @vertex_count }
+  if done <= 0 { return 0 }
+  @style.cap_vertices(:start) + body_vertices * done + joint_steps(@corners[..done])
+}
+
+spec fn Ribbon.triangles_before(self, done: Int) -> Int {
+  if done >= @segments.size { return @triangle_count }
+  if done <= 0 { return 0 }
+  @style.cap_triangles(:start) + body_triangles * done + joint_steps(@corners[..done])
+}
