@@ -12,8 +12,12 @@ type Arc { angle: F64, steps: u16 } where steps >= 1
 // `trim` is how far both inner edges are cut back, to the place where they cross. Without it, the
 // segments overlap on the inside.
 type Corner { outside: Side, joint: Joint, trim: F64? = none }
+  claim if @joint is :miter(reach) { 0.0 <= reach <= max_reach }
+  claim if @trim is some(trim) { 0.0 <= trim <= max_reach }
 
 fn corner_between(incoming: Segment, outgoing: Segment, style: Style) -> Corner {
+  proved require style.is_valid()
+
   (before, after) = (incoming.end, outgoing.start)
 
   // A complete reversal turns neither way, and is taken as a left turn.
@@ -41,6 +45,8 @@ fn corner_between(incoming: Segment, outgoing: Segment, style: Style) -> Corner 
 // The inner edges meet as far before it. Returns none if the width jumps, or if the line turns back
 // so sharply that no miter limit would allow it.
 fn slant_between(before: Section, after: Section) -> F64? {
+  claim if result is some(slant) { 0.0 <= slant <= 4e19 }
+
   if before.radius != after.radius { return none }
   cosine = before.direction.dot(after.direction)
   sine = before.direction.cross(after.direction).abs()
@@ -68,8 +74,14 @@ fn arc_between(before: Section, after: Section, round_steps: u16) -> Arc {
 
 // Returns the point after this many steps around a circle of radius 1 that starts at (1, 0).
 fn Arc.point(self, step: Int) -> Vec2<F64> {
+  claim result.x.abs() <= 1.0 and result.y.abs() <= 1.0
+
   angle = @angle * F64(step) / F64(@steps)
-  vec2(angle.cos(), angle.sin())
+  (x, y) = (angle.cos(), angle.sin())
+
+  // The prover can't follow trigonometry, so this is checked on every call.
+  if not (x.abs() <= 1.0 and y.abs() <= 1.0) { panic("a sine or a cosine is from -1 to 1") }
+  vec2(x, y)
 }
 
 // How far past the corner the edges on one side meet. If they don't, each of them ends square.
@@ -80,12 +92,16 @@ fn Corner.reach(self, side: Side) -> F64? {
 
 // The row that ends the segment before a corner.
 fn Corner.row_before(self, before: Section) -> Row<Vertex> {
+  claim row_fits_f32(result)
+
   before.row(side => before.edge_vertex(side, @reach(side) else 0.0))
 }
 
 // The row that starts the segment after a corner. Where two edges meet, it takes the position from
 // the segment before, since rounding it in two ways could leave a crack.
 fn Corner.row_after(self, before: Section, after: Section) -> Row<Vertex> {
+  claim row_fits_f32(result)
+
   after.row(side => {
     reach = @reach(side) else return after.edge_vertex(side, 0.0)
     meeting = before.edge_vertex(side, reach)
@@ -130,8 +146,15 @@ fn Mesh.add_joint(edit self, corner: Corner, before: Section, after: Section, en
 // The nearest place on the center line is the corner itself, so distances are measured from there.
 // If the width jumps, the rim spirals from one radius to the other.
 fn rim_vertex(before: Section, after: Section, side: Side, arc: Arc, step: Int) -> Vertex {
-  radius = before.radius + (after.radius - before.radius) * (F64(step) / F64(arc.steps))
+  proved require 0 < step < arc.steps
+  claim result.fits_f32()
+
+  part = F64(step) / F64(arc.steps)
+  prove 0.0 <= part <= 1.0001
+  radius = before.radius + (after.radius - before.radius) * part
+  prove radius.abs() <= 1.1e19
   offset = arc.point(step) * radius
+  prove offset.x.abs() <= 1.2e19 and offset.y.abs() <= 1.2e19
   on_rim = before.vertex(offset.y, side.sign * offset.x)
   Vertex { ..on_rim, along: before.along, across: side.sign * radius }
 }

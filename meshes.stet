@@ -15,6 +15,7 @@ pub data Triangle { a: u32, b: u32, c: u32 }
 
 pub type Mesh { pub readonly vertices: List<Vertex>, pub readonly triangles: List<Triangle> }
   claim @vertices.size <= max_vertices
+  claim every vertex in @vertices { vertex.fits_f32() }
   claim every triangle in @triangles {
     max(triangle.a, max(triangle.b, triangle.c)) < @vertices.size
   }
@@ -35,7 +36,7 @@ pub fn Mesh.clear(edit self) {
 
 // Returns the new vertex's index.
 fn Mesh.add_vertex(edit self, vertex: Vertex) -> u32 {
-  proved require @has_room(1)
+  proved require @has_room(1) and vertex.fits_f32()
   claim result == old @vertices.size and @has_grown(old self, 1, 0)
 
   index = u32(@vertices.size)
@@ -48,6 +49,15 @@ fn Mesh.add_triangle(edit self, a: u32, b: u32, c: u32) {
   claim @has_grown(old self, 0, 1)
 
   @triangles.push(Triangle { a, b, c })
+}
+
+// The largest F32 is about 3.4e38. This is false for an infinity or a NaN.
+pub spec fn Vertex.fits_f32(self) -> Bool {
+  @x.abs() <= 3e38 and @y.abs() <= 3e38 and @along.abs() <= 3e38 and @across.abs() <= 3e38
+}
+
+spec fn row_fits_f32(row: Row<Vertex>) -> Bool {
+  row.left.fits_f32() and row.center.fits_f32() and row.right.fits_f32()
 }
 
 spec fn Mesh.has_room(self, vertex_count: Int) -> Bool {

@@ -5,10 +5,27 @@ part of thick_lines
 const body_vertices = 6
 const body_triangles = 4
 
+// These bounds are for the proof that a mesh is finite. A distance can't pass `max_along`, since
+// a segment is too short to change a float of that size.
+const max_radius = max_magnitude / 2.0
+const max_length = 3.0 * max_magnitude
+const max_along = 1e37
+const max_reach = 6e37
+
 // A cut straight across a segment, at one of its ends. The radius is half of the width.
 type Section { segment: Size, center: Vec2<F64>, direction: Vec2<F64>, radius: F64, along: F64 }
+  claim @center.x.abs() <= max_magnitude and @center.y.abs() <= max_magnitude
+  claim is_unit(@direction)
+  claim 0.0 <= @radius <= max_radius and 0.0 <= @along <= max_along
 
 type Segment { start: Section, end: Section, length: F64 }
+  claim 0.0 <= @length <= max_length
+
+spec fn is_unit(vector: Vec2<F64>) -> Bool {
+  vector.x.abs() <= 1.001
+    and vector.y.abs() <= 1.001
+    and (vector.x * vector.x + vector.y * vector.y - 1.0).abs() <= 2e-15
+}
 
 table Side | sign: F64 {
   left     | 1.0
@@ -31,8 +48,13 @@ fn Row.turned_around<T: Copy>(self) -> Row<T> {
 
 // A point that repeats the one before it has no direction, so it makes no segment.
 fn segments_between(points: [Point]) -> List<Segment> {
+  proved require every point in points { point.is_valid() }
+  claim result.size <= points.size
+
   var segments = List<Segment>(), along = 0.0
   for next in 1..points.size {
+    invariant 0.0 <= along <= max_along and segments.size < next
+
     index = next - 1
     (from, to) = (points[index], points[next])
     (direction, length) = direction_and_length(to.position() - from.position()) else continue
@@ -47,6 +69,11 @@ fn segments_between(points: [Point]) -> List<Segment> {
 // Returns none only for a zero offset. The offset is scaled before it's squared, since the square
 // of a tiny one would round to 0. That also gives exactly opposite directions to a reversal.
 fn direction_and_length(offset: Vec2<F64>) -> (Vec2<F64>, F64)? {
+  proved require offset.x.abs() <= 2.001e19 and offset.y.abs() <= 2.001e19
+  claim if result is some((direction, length)) {
+    is_unit(direction) and 0.0 <= length <= max_length
+  }
+
   (width, height) = (offset.x.abs(), offset.y.abs())
   longer = max(width, height)
   if longer == 0.0 { return none }
@@ -56,29 +83,42 @@ fn direction_and_length(offset: Vec2<F64>) -> (Vec2<F64>, F64)? {
     vec2(offset.x / height, offset.y.sign())
   }
 
+  prove scaled.x.abs() <= 1.0001 and scaled.y.abs() <= 1.0001
+  prove scaled.x.abs() == 1.0 or scaled.y.abs() == 1.0
   scaled_length = scaled.length()
+  prove 0.9999 <= scaled_length <= 1.42
   (scaled / scaled_length, longer * scaled_length)
 }
 
 fn Point.position(self) -> Vec2<F64> { vec2(@x, @y) }
 
 fn Point.section(self, segment: Size, direction: Vec2<F64>, along: F64) -> Section {
+  proved require @is_valid() and is_unit(direction) and 0.0 <= along <= max_along
+
   Section { segment, center: @position(), direction, radius: @width / 2.0, along }
 }
 
 // A segment of no length, for a line that never moves, so that its caps can show where it is.
 fn Point.dot(self) -> Segment {
+  proved require @is_valid()
+
   section = @section(0, vec2(1.0, 0.0), 0.0)
   Segment { start: section, end: section, length: 0.0 }
 }
 
 // The vertex that's `ahead` of the center in the segment's direction, and `across` to its left.
 fn Section.vertex(self, ahead: F64, across: F64) -> Vertex {
+  proved require ahead.abs() <= max_reach and across.abs() <= max_reach
+  claim result.fits_f32()
+
   position = @center + (@direction * ahead + @direction.perpendicular() * across)
   Vertex { x: position.x, y: position.y, segment: @segment, along: @along + ahead, across }
 }
 
 fn Section.edge_vertex(self, side: Side, ahead: F64) -> Vertex {
+  proved require ahead.abs() <= max_reach
+  claim result.fits_f32()
+
   @vertex(ahead, side.sign * @radius)
 }
 
@@ -86,12 +126,16 @@ fn Section.row(self, edge_on: fn(Side) -> Vertex) -> Row<Vertex> {
   Row { left: edge_on(:left), center: @vertex(0.0, 0.0), right: edge_on(:right) }
 }
 
-fn Section.square_row(self) -> Row<Vertex> { @row(side => @edge_vertex(side, 0.0)) }
+fn Section.square_row(self) -> Row<Vertex> {
+  claim row_fits_f32(result)
+
+  @row(side => @edge_vertex(side, 0.0))
+}
 
 // A body is two quadrilaterals, one on each side of the center line. Returns the indexes of
 // its two rows.
 fn Mesh.add_body(edit self, start_row: Row<Vertex>, end_row: Row<Vertex>) -> (Row<u32>, Row<u32>) {
-  proved require @has_room(body_vertices)
+  proved require @has_room(body_vertices) and row_fits_f32(start_row) and row_fits_f32(end_row)
   claim @has_grown(old self, body_vertices, body_triangles)
   claim @has_row(result.0) and @has_row(result.1)
 
@@ -120,7 +164,7 @@ fn Mesh.add_taper(edit self, wide: Row<u32>, narrow: Row<u32>) {
 }
 
 fn Mesh.add_row(edit self, row: Row<Vertex>) -> Row<u32> {
-  proved require @has_room(3)
+  proved require @has_room(3) and row_fits_f32(row)
   claim @has_grown(old self, 3, 0) and @has_row(result)
 
   Row {

@@ -66,7 +66,8 @@ pub type Ribbon {
   pub readonly vertex_count: Size,
   pub readonly triangle_count: Size,
 }
-  claim @style.round_steps >= 2 and @corners.size == max(@segments.size - 1, 0)
+  claim @style.is_valid()
+  claim @corners.size == max(@segments.size - 1, 0)
   claim @vertex_count <= max_vertices
   claim @vertex_count
     == body_vertices * @segments.size
@@ -86,6 +87,11 @@ pub type Ribbon {
       }
 
 pub fn Ribbon.new(points: [Point], style: Style = Style {}) -> Ribbon fails Problem {
+  // Bad input is always refused, and good input only if it's too large.
+  spec is_valid = style.is_valid() and every point in points { point.is_valid() }
+  claim if not is_valid { fails }
+  claim if is_valid and points.size <= 65_000 { succeeds }
+
   if not style.has_valid_miter_limit() { fail :bad_miter_limit }
   if style.round_steps < 2 { fail :bad_round_steps }
   for index, point in points {
@@ -178,6 +184,12 @@ fn Point.has_valid_position(self) -> Bool {
 fn Point.has_valid_width(self) -> Bool { 0.0 <= @width <= max_magnitude }
 
 fn Style.has_valid_miter_limit(self) -> Bool { 1.0 <= @miter_limit <= max_magnitude }
+
+spec fn Point.is_valid(self) -> Bool {
+  -1e19 <= @x <= 1e19 and -1e19 <= @y <= 1e19 and 0.0 <= @width <= 1e19
+}
+
+spec fn Style.is_valid(self) -> Bool { 1.0 <= @miter_limit <= 1e19 and @round_steps >= 2 }
 
 // What the first `done` segments add to a mesh, with their joints and caps.
 spec fn Ribbon.vertices_before(self, done: Int) -> Int {
