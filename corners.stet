@@ -17,6 +17,8 @@ type Corner { outside: Side, joint: Joint, trim: F64? = none }
 
 fn corner_between(incoming: Segment, outgoing: Segment, style: Style) -> Corner {
   proved require style.is_valid()
+  claim result.follows_miter_rule(incoming.end, outgoing.start, style)
+  claim result.has_no_spike(incoming.end.radius, style.miter_limit)
 
   (before, after) = (incoming.end, outgoing.start)
 
@@ -25,6 +27,11 @@ fn corner_between(incoming: Segment, outgoing: Segment, style: Style) -> Corner 
   if before.direction == after.direction { return Corner { outside, joint: :straight } }
 
   slant = slant_between(before, after)
+  if slant is some(ratio) {
+    proof limit_tests_agree(ratio, before.direction.dot(after.direction), style.miter_limit)
+    proof reach_is_limited(ratio, before.radius, style.miter_limit)
+  }
+
   joint: Joint = match style.join {
     :miter if slant is some(ratio) and is_within_limit(ratio, style.miter_limit) =>
       :miter(ratio * before.radius)
@@ -41,15 +48,46 @@ fn corner_between(incoming: Segment, outgoing: Segment, style: Style) -> Corner 
   }
 }
 
+// SVG's rule, which the code doesn't use in this form: a miter is 1 / cos(turn / 2) radii long, and
+// the square of that is 2 / (1 + cos(turn)). Within rounding of the limit, either joint will do.
+spec fn Corner.follows_miter_rule(self, before: Section, after: Section, style: Style) -> Bool {
+  if style.join is not :miter { return @joint is not :miter(_) }
+  if before.direction == after.direction { return @joint is :straight }
+  if before.radius != after.radius { return @joint is :bevel }
+  bluntness = 1.0 + before.direction.dot(after.direction)
+  limit_squared = style.miter_limit * style.miter_limit
+  match @joint {
+    :miter(_) => (bluntness + 1e-13) * limit_squared >= 2.0
+    :bevel => (bluntness - 1e-13) * limit_squared <= 2.0
+    :straight | :round(_) => false
+  }
+}
+
+// No edge is extended by more than the limit times the radius, apart from rounding.
+spec fn Corner.has_no_spike(self, radius: F64, miter_limit: F64) -> Bool {
+  if @joint is :miter(reach) { reach <= miter_limit * radius * 1.000000001 + 1e-30 } else { true }
+}
+
 // How far past a corner its outer edges meet, in radii, which is the tangent of half of the turn.
 // The inner edges meet as far before it. Returns none if the width jumps, or if the line turns back
 // so sharply that no miter limit would allow it.
 fn slant_between(before: Section, after: Section) -> F64? {
-  claim if result is some(slant) { 0.0 <= slant <= 4e19 }
+  spec turn_cosine = before.direction.dot(after.direction)
+  claim turn_cosine.abs() <= 1.001
+  claim match result {
+    some(slant) => 0.0 <= slant <= 4e19 and is_slant_of(slant, turn_cosine)
+    none => before.radius != after.radius or 1.0 + turn_cosine <= 5e-14
+  }
+
+  claim if before.radius != after.radius { result is none }
+
+  proof turn_is_on_circle(before.direction, after.direction)
 
   if before.radius != after.radius { return none }
   cosine = before.direction.dot(after.direction)
   sine = before.direction.cross(after.direction).abs()
+
+  proof slant_formulas_hold(cosine, sine)
 
   // The two formulas are equal, and each is used where its sum doesn't cancel.
   if cosine >= 0.0 { return sine / (1.0 + cosine) }

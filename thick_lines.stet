@@ -6,7 +6,7 @@ pub module
 
 must only panic explicitly
 
-part segments, corners, caps, meshes
+part segments, corners, caps, meshes, rounding
 
 import math { pi }
 import vectors { Vec2, vec2 }
@@ -68,6 +68,11 @@ pub type Ribbon {
 }
   claim @style.is_valid()
   claim @corners.size == max(@segments.size - 1, 0)
+  claim every i, corner in @corners {
+    corner.follows_miter_rule(@segments[i].end, @segments[i + 1].start, @style)
+      and corner.has_no_spike(@segments[i].end.radius, @style.miter_limit)
+  }
+
   claim @vertex_count <= max_vertices
   claim @vertex_count
     == body_vertices * @segments.size
@@ -91,6 +96,7 @@ pub fn Ribbon.new(points: [Point], style: Style = Style {}) -> Ribbon fails Prob
   spec is_valid = style.is_valid() and every point in points { point.is_valid() }
   claim if not is_valid { fails }
   claim if is_valid and points.size <= 65_000 { succeeds }
+  claim if succeeds { identical(result.style, style) }
 
   if not style.has_valid_miter_limit() { fail :bad_miter_limit }
   if style.round_steps < 2 { fail :bad_round_steps }
