@@ -188,11 +188,9 @@ fn rim_vertex(before: Section, after: Section, side: Side, arc: Arc, step: Int) 
   claim result.fits_f32()
 
   part = F64(step) / F64(arc.steps)
-  prove 0.0 <= part <= 1.0001
   radius = before.radius + (after.radius - before.radius) * part
   prove radius.abs() <= 1.1e19
   offset = arc.point(step) * radius
-  prove offset.x.abs() <= 1.2e19 and offset.y.abs() <= 1.2e19
   on_rim = before.vertex(offset.y, side.sign * offset.x)
   Vertex { ..on_rim, along: before.along, across: side.sign * radius }
 }

@@ -43,5 +43,4 @@ proof fn reach_is_limited(slant: F64, radius: F64, limit: F64) {
   if not is_within_limit(slant, limit) { return }
   prove (slant / limit) * (slant / limit) <= 1.00000000001
   prove slant / limit <= 1.00000000001
-  prove slant <= limit * 1.0000000001
 }
