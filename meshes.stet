@@ -13,6 +13,7 @@ pub data Vertex {
 // Three indexes into a mesh's vertices, in counterclockwise order.
 pub data Triangle { a: u32, b: u32, c: u32 }
 
+// The triangles of any number of ribbons.
 pub type Mesh { pub readonly vertices: List<Vertex>, pub readonly triangles: List<Triangle> }
   claim @vertices.size <= max_vertices
   claim every vertex in @vertices { vertex.fits_f32() }

@@ -98,8 +98,8 @@ fn Point.section(self, segment: Size, direction: Vec2<F64>, along: F64) -> Secti
   Section { segment, center: @position(), direction, radius: @width / 2.0, along }
 }
 
-// A segment of no length, for a line that never moves, so that its caps can show where it is.
-fn Point.dot(self) -> Segment {
+// This stands in for a line that never moves, so that its caps can make a dot.
+fn Point.empty_segment(self) -> Segment {
   proved require @is_valid()
 
   section = @section(0, vec2(1.0, 0.0), 0.0)

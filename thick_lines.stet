@@ -74,25 +74,15 @@ pub type Ribbon {
   }
 
   claim @vertex_count <= max_vertices
-  claim @vertex_count
-    == body_vertices * @segments.size
-      + joint_steps(@corners)
-      + if @segments.is_empty() {
-        0
-      } else {
-        @style.cap_vertices(:start) + @style.cap_vertices(:finish)
-      }
-  claim @triangle_count
-    == body_triangles * @segments.size
-      + joint_steps(@corners)
-      + if @segments.is_empty() {
-        0
-      } else {
-        @style.cap_triangles(:start) + @style.cap_triangles(:finish)
-      }
+  claim if @segments.is_empty() {
+    @vertex_count == 0 and @triangle_count == 0
+  } else {
+    @has_true_counts()
+  }
 
+// Checks a line, and decides each of its corners.
 pub fn Ribbon.new(points: [Point], style: Style = Style {}) -> Ribbon fails Problem {
-  // Bad input is always refused, and good input only if it's too large.
+  // Bad input is always refused. A good line this short has few enough vertices in any style.
   spec is_valid = style.is_valid() and every point in points { point.is_valid() }
   claim if not is_valid { fails }
   claim if is_valid and points.size <= 65_000 { succeeds }
@@ -108,7 +98,7 @@ pub fn Ribbon.new(points: [Point], style: Style = Style {}) -> Ribbon fails Prob
   var segments = segments_between(points)
   has_cap = style.start_cap is not :butt or style.end_cap is not :butt
   if segments.is_empty() and has_cap and points.max_by(point => point.width) is some(widest) {
-    segments.push(widest.dot())
+    segments.push(widest.empty_segment())
   }
 
   // Refusing this early also keeps the sums below from overflowing.
@@ -129,6 +119,7 @@ pub fn Ribbon.new(points: [Point], style: Style = Style {}) -> Ribbon fails Prob
   Ribbon { style, segments, corners, vertex_count, triangle_count }
 }
 
+// Builds the triangles, in a mesh of their own.
 pub fn Ribbon.mesh(self) -> Mesh {
   claim result.vertices.size == @vertex_count and result.triangles.size == @triangle_count
 
@@ -196,6 +187,14 @@ spec fn Point.is_valid(self) -> Bool {
 }
 
 spec fn Style.is_valid(self) -> Bool { 1.0 <= @miter_limit <= 1e19 and @round_steps >= 2 }
+
+spec fn Ribbon.has_true_counts(self) -> Bool {
+  steps = joint_steps(@corners)
+  cap_vertices = @style.cap_vertices(:start) + @style.cap_vertices(:finish)
+  cap_triangles = @style.cap_triangles(:start) + @style.cap_triangles(:finish)
+  @vertex_count == body_vertices * @segments.size + steps + cap_vertices
+    and @triangle_count == body_triangles * @segments.size + steps + cap_triangles
+}
 
 // What the first `done` segments add to a mesh, with their joints and caps.
 spec fn Ribbon.vertices_before(self, done: Int) -> Int {
