@@ -1,4 +1,4 @@
-import thick_lines { Ribbon, Vertex, max_magnitude }
+import thick_lines { Problem, Ribbon, Vertex, max_magnitude }
 import ./helpers { area, has_vertex_at, line, point }
 
 test "a segment has each point's width, and knows its distances" {
@@ -43,4 +43,12 @@ test "a number that's out of range is refused, with its point's index" {
   expect Ribbon.new([point(0.0, bad, 1.0), good]) fails :bad_position(0)
   expect Ribbon.new([good, good, point(0.0, 0.0, bad)]) fails :bad_width(2)
   expect Ribbon.new([point(0.0, 0.0, -0.5)]) fails :bad_width(0)
+}
+
+test "a problem says what to change" {
+  expect "{Problem.bad_position(3)}" == "point 3 needs coordinates from -1e19 to 1e19"
+  expect "{Problem.bad_width(0)}" == "point 0 needs a width from 0 to 1e19"
+  expect "{Problem.bad_miter_limit}" == "the miter limit has to be from 1 to 1e19"
+  expect "{Problem.bad_round_steps}" == "half a circle needs at least 2 steps"
+  expect "{Problem.too_many_vertices}" == "the mesh would have more than 4294967296 vertices"
 }
