@@ -13,3 +13,11 @@
 4. Every triangle refers to vertices that exist.
 5. The mesh covers my line at its width, with no gaps and nothing extra.
 6. Every vertex tells me its true segment, and its true distance along and across the line.
+
+## Other rules
+- A corner that goes exactly straight on adds no triangles, in any style.
+- A round join uses the fewest steps that are no coarser than `round_steps` makes half a circle. If the width jumps there, its rim blends from one width to the other.
+- The inside of a corner isn't trimmed where the width jumps.
+- A complete reversal counts as a left turn, so its join has a negative `across`.
+- A dot faces along the x axis, and its `segment` is 0, even if it has only one point. With two butt caps, or no points, the mesh is empty.
+- The style is checked before the points, including fields that it doesn't use. A `Problem` names the first bad point.
