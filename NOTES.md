@@ -20,4 +20,4 @@
 - The inside of a corner isn't trimmed where the width jumps.
 - A complete reversal counts as a left turn, so its join has a negative `across`.
 - A dot faces along the x axis, and its `segment` is 0, even if it has only one point. With two butt caps, or no points, the mesh is empty.
-- The style is checked before the points, including fields that it doesn't use. A `Problem` names the first bad point.
+- The style is checked before the points, including fields that it doesn't use. The miter limit comes before the round steps. A `Problem` names the first bad point, and its position before its width.

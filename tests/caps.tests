@@ -46,6 +46,16 @@ test "a line that never moves is a dot of its greatest width" {
   expect area(round).is_near(4.0 * pi, 1e-4)
 }
 
+test "a dot faces along the x axis, and is segment 0" {
+  points = [point(5.0, 7.0, 4.0)].repeat(each(1, 3))
+  (style, far_x) = each((Style { start_cap: :square }, 3.0), (Style { end_cap: :square }, 7.0))
+  mesh = Ribbon.new(points, style).mesh()
+  expect area(mesh) == 8.0 and has_vertex_at(mesh, far_x, 5.0) and has_vertex_at(mesh, far_x, 9.0)
+  for vertex in mesh.vertices {
+    expect (vertex.segment, vertex.along, vertex.across) == (0, vertex.x - 5.0, vertex.y - 7.0)
+  }
+}
+
 test "a line with no points has no caps" {
   ribbon = Ribbon.new([], Style { start_cap: each(Cap.all), end_cap: each(Cap.all) })
   expect ribbon.vertex_count == 0 and ribbon.triangle_count == 0

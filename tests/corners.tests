@@ -1,6 +1,8 @@
 import math { pi }
 import thick_lines { Join, Point, Ribbon, Style, Vertex, max_magnitude }
-import ./helpers { area, has_clockwise_triangle, has_vertex_at, layers_at, line, point }
+import ./helpers {
+  area, has_clockwise_triangle, has_vertex_at, layers_at, line, point, vertices_of,
+}
 
 // Runs along the x axis to the origin, and then turns left if `turn` is 1, or right if it's -1.
 fn right_angle(turn: F64) -> List<Point> { line([(-10.0, 0.0), (0.0, 0.0), (0.0, 10.0 * turn)]) }
@@ -34,6 +36,18 @@ test "a slanted reversal has no miter either, whatever the limit" {
   expect Ribbon.new(points, Style { miter_limit: max_magnitude }).triangle_count == 9
 }
 
+test "a reversal counts as a left turn, so its join is on the right" {
+  (x, y) = each((1.0, 0.0), (0.0, -2.0), (-3.0, 7.0))
+  style = Style { join: each(Join.all) }
+  mesh = Ribbon.new(line([(x, y), (0.0, 0.0), (x, y)]), style).mesh()
+
+  // Each of the two bodies has four triangles, and the join is between them.
+  for triangle in mesh.triangles[4..mesh.triangles.size - 4] {
+    (a, b, c) = vertices_of(mesh, triangle)
+    expect [a.across, b.across, c.across].sorted() == [-1.0, -1.0, 0.0]
+  }
+}
+
 test "a miter extends both edges to the same tip" {
   turn = each(1.0, -1.0)
   mesh = Ribbon.new(right_angle(turn)).mesh()
@@ -48,6 +62,11 @@ test "a miter is kept up to the limit, and beveled beyond it" {
   cut = Ribbon.new(right_angle(1.0), Style { miter_limit: 1.414213562373 }).mesh()
   expect has_vertex_at(kept, 1.0, -1.0)
   expect cut.vertices == Ribbon.new(right_angle(1.0), Style { join: :bevel }).mesh().vertices
+}
+
+test "the default style is SVG's, with 16 steps in half a circle" {
+  expect Style {}
+    == Style { join: :miter, start_cap: :butt, end_cap: :butt, miter_limit: 4.0, round_steps: 16 }
 }
 
 test "a corner where the width jumps is beveled" {
@@ -68,6 +87,24 @@ test "the inside of a corner is covered once" {
   expect has_vertex_at(mesh, -1.0, turn) and layers_at(mesh, -0.3, 0.6 * turn) == 1
   expect area(mesh) == 40.0
   expect area(Ribbon.new(right_angle(turn), Style { join: :bevel }).mesh()) == 39.5
+}
+
+test "a trim may take half of the shorter segment, and no more" {
+  // This corner's trim is 1 long.
+  (length, layers) = each((2.0, 1), (1.999999, 2))
+  points = line([(-10.0, 0.0), (0.0, 0.0), (0.0, length)])
+  mesh = Ribbon.new(each(points, points.reversed()), Style { join: each(Join.all) }).mesh()
+  expect layers_at(mesh, -0.3, 0.7) == layers
+}
+
+test "even a very slight turn is trimmed and joined" {
+  rise = each(1e-2, 1e-5, 1e-12)
+  points = line([(-10.0, 0.0), (0.0, 0.0), (1.0, rise)])
+  mesh = Ribbon.new(points, Style { join: each(Join.bevel, :round) }).mesh()
+  trim = (rise.atan() / 2.0).tan()
+  expect mesh.vertices.count(vertex => vertex.y == 1.0 and (vertex.x / trim).is_near(-1.0, 1e-9))
+    == 2
+  expect mesh.triangles.size == 8 + 1
 }
 
 test "segments that are too short to trim overlap, and leave no gap" {
@@ -93,6 +130,15 @@ test "a round join is an arc around the corner" {
   expect rim.size == 3 and rim.all(vertex => vertex.along == 10.0 and vertex.across == -turn)
 }
 
+test "a round join has the fewest steps that are no coarser than half a circle's" {
+  // With 6 steps in half a circle, none may be over 30 degrees.
+  (degrees, steps) = each((1.0, 1), (29.9, 1), (30.1, 2), (59.9, 2), (60.1, 3), (150.1, 6))
+  turn = (degrees * each(1.0, -1.0)).to_radians()
+  points = line([(-10.0, 0.0), (0.0, 0.0), (turn.cos(), turn.sin())])
+  expect Ribbon.new(points, Style { join: :round, round_steps: 6 }).mesh().triangles.size
+    == 8 + steps
+}
+
 test "a round join makes half a circle at a reversal" {
   points = line([(-10.0, 0.0), (0.0, 0.0), (-4.0, 0.0)])
   mesh = Ribbon.new(points, Style { join: :round, round_steps: 1000 }).mesh()
@@ -104,6 +150,20 @@ test "a round join blends the widths on each side of a jump" {
   points = [point(-9.0, 0.0, 2.0), point(0.0, 0.0, 2.0), point(0.0, 0.0, 6.0), point(0.0, 9.0, 6.0)]
   mesh = Ribbon.new(points, Style { join: :round }).mesh()
   expect has_vertex_at(mesh, 2.0.sqrt(), -(2.0.sqrt()))
+}
+
+test "the rim of a join keeps to its side as it widens across a jump" {
+  turn = each(1.0, -1.0)
+  points = [
+    point(-9.0, 0.0, 2.0),
+    point(0.0, 0.0, 2.0),
+    point(0.0, 0.0, 10.0),
+    point(0.0, 9.0 * turn, 10.0),
+  ]
+  mesh = Ribbon.new(points, Style { join: :round, round_steps: 8 }).mesh()
+  rim = mesh.vertices.filter(vertex => vertex.segment == 0 and vertex.x > 0.0)
+  expect rim.map(vertex => vertex.across * -turn) == [2.0, 3.0, 4.0, 5.0]
+  expect rim.all(vertex => vertex.x.hypot(vertex.y).is_near(vertex.across.abs(), 1e-9))
 }
 
 test "half a circle needs two steps" {

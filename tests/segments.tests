@@ -1,4 +1,4 @@
-import thick_lines { Problem, Ribbon, Vertex, max_magnitude }
+import thick_lines { Problem, Ribbon, Style, Vertex, max_magnitude }
 import ./helpers { area, has_vertex_at, line, point }
 
 test "a segment has each point's width, and knows its distances" {
@@ -43,6 +43,22 @@ test "a number that's out of range is refused, with its point's index" {
   expect Ribbon.new([point(0.0, bad, 1.0), good]) fails :bad_position(0)
   expect Ribbon.new([good, good, point(0.0, 0.0, bad)]) fails :bad_width(2)
   expect Ribbon.new([point(0.0, 0.0, -0.5)]) fails :bad_width(0)
+}
+
+test "a problem names the first thing that's wrong" {
+  (good, far, thin) = (point(0.0, 0.0, 1.0), point(2e19, 0.0, 1.0), point(0.0, 0.0, -1.0))
+  expect Ribbon.new([good, far, thin, far]) fails :bad_position(1)
+  expect Ribbon.new([good, thin, far, thin]) fails :bad_width(1)
+  expect Ribbon.new([point(2e19, 0.0, -1.0)]) fails :bad_position(0)
+
+  // The style comes first, even where it has no use for the field that's wrong.
+  bevel = Style { join: :bevel }
+  expect Ribbon.new([far], Style { ..bevel, round_steps: 1 }) fails :bad_round_steps
+  expect Ribbon.new([far], Style {
+    ..bevel,
+    miter_limit: 0.0,
+    round_steps: 1,
+  }) fails :bad_miter_limit
 }
 
 test "a problem says what to change" {
