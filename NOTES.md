@@ -1,7 +1,7 @@
 # Notes
 
 ## Open questions about the spec
-- **Where is the miter when the width changes along a segment?** Tapered edges that are simply extended may never meet. So the tip is put where it would be if both segments had the corner's width, and the edges run straight to it. Whether a corner is beveled then depends on its angle alone.
+- **Where do a corner's edges meet when the width changes along a segment?** Tapered edges that are simply extended may never meet. So the miter's tip, and the place where the inner edges cross, are both put where they would be if both segments had the corner's width, and the edges run straight to them. Whether a corner is beveled then depends on its angle alone. The cost is that an edge reaches the corner's width past the point on a miter's outside, and before it on a trimmed inside. So beside a sharp corner or a steep taper, the line is narrower or wider than a plain trapezoid would be, though each edge keeps between the widths of its two ends.
 - **What does a repeated point with two widths mean?** It's taken as a jump in width: each segment keeps the widths of its own two points.
 - **Should a line that ends where it began be joined into a ring?** The spec has only chains, so it gets two caps.
 - **How large may a number be?** The spec gives no limit, but without one a coordinate could overflow. Coordinates, widths and the miter limit are refused beyond 1e19, which keeps a mesh finite even after it's converted to 32-bit floats.
@@ -16,7 +16,7 @@
 
 ## Other rules
 - A corner that goes exactly straight on adds no triangles, in any style.
-- A round join uses the fewest steps that are no coarser than `round_steps` makes half a circle. If the width jumps there, its rim blends from one width to the other.
+- A round join uses the fewest steps that are no coarser than `round_steps` makes half a circle, to within a billionth of a step. If the width jumps there, its rim blends from one width to the other.
 - The inside of a corner isn't trimmed where the width jumps.
 - A complete reversal counts as a left turn, so its join has a negative `across`.
 - A dot faces along the x axis, and its `segment` is 0, even if it has only one point. With two butt caps, or no points, the mesh is empty.

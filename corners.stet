@@ -103,7 +103,9 @@ fn is_within_limit(slant: F64, miter_limit: F64) -> Bool {
 fn arc_between(before: Section, after: Section, round_steps: u16) -> Arc {
   sine = before.direction.cross(after.direction).abs()
   angle = sine.atan2(before.direction.dot(after.direction))
-  steps = (angle / pi * F64(round_steps)).ceil().to_int(0, round_steps)
+
+  // The allowance keeps rounding from adding a step to a turn that's a whole number of them.
+  steps = (angle / pi * F64(round_steps) - 1e-9).ceil().to_int(0, round_steps)
     else panic("a turn is at most half a circle")
 
   // Even a turn that rounds to nothing needs a triangle, to close its crack.

@@ -139,6 +139,14 @@ test "a round join has the fewest steps that are no coarser than half a circle's
     == 8 + steps
 }
 
+test "a turn of a whole number of steps takes no extra one, whichever way it faces" {
+  // These turn by 135 and 45 degrees, and their angles aren't exact as floats.
+  (positions, steps) =
+    each(([(3.0, 3.0), (0.0, 1.0), (5.0, 0.0)], 3), ([(-2.0, -1.0), (0.0, 0.0), (1.0, 3.0)], 1))
+  ribbon = Ribbon.new(line(positions), Style { join: :round, round_steps: 4 })
+  expect ribbon.triangle_count == 8 + steps
+}
+
 test "a round join makes half a circle at a reversal" {
   points = line([(-10.0, 0.0), (0.0, 0.0), (-4.0, 0.0)])
   mesh = Ribbon.new(points, Style { join: :round, round_steps: 1000 }).mesh()

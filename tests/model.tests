@@ -3,30 +3,10 @@
 import math { pi }
 import thick_lines { Cap, Join, Point, Ribbon, Style }
 import ./helpers { has_clockwise_triangle, layers_at, point }
+import ./sketches { Coordinate, Limit, Stretch, stretches }
 
-type Coordinate = Int where 0 <= it <= 6
 type Path = List<(Coordinate, Coordinate)> where it.size <= 7
 type Eighths = Int where 1 <= it <= 12
-
-// No corner on the grid is exactly at one of these limits.
-table Limit | value: F64 {
-  tight     | 1.21
-  usual     | 4.03
-  loose     | 50.1
-}
-
-data Stretch { from: Point, to: Point, heading: F64 }
-
-fn stretches(points: [Point]) -> List<Stretch> {
-  var all = List<Stretch>()
-  for i in 1..points.size {
-    (from, to) = (points[i - 1], points[i])
-    if (from.x, from.y) == (to.x, to.y) { continue }
-    all.push(Stretch { from, to, heading: (to.y - from.y).atan2(to.x - from.x) })
-  }
-
-  all
-}
 
 // How far (x, y) is from a point, in the direction of a heading.
 fn past(origin: Point, heading: F64, x: F64, y: F64) -> F64 {

@@ -1,0 +1,183 @@
+// Compares meshes with plain polygons: one for each segment, join and cap. The model follows
+// README.md and NOTES.md, works with angles, and calls none of the package's code.
+import math { pi }
+import thick_lines { Cap, Join, Point, Ribbon, Style, Vertex }
+import ./helpers { area, layers_at, point }
+import ./sketches { Limit, Sketch, Stretch, samples_around, stretches }
+
+type Polygon = List<Vertex>
+
+// Two stretches that meet. The turn is in radians, and is positive to the left.
+data Bend { before: Stretch, after: Stretch, turn: F64, style: Style }
+
+fn bend_between(before: Stretch, after: Stretch, style: Style) -> Bend {
+  // These are exact on a grid, so a reversal is never mistaken for a sharp turn.
+  (ax, ay) = (before.to.x - before.from.x, before.to.y - before.from.y)
+  (bx, by) = (after.to.x - after.from.x, after.to.y - after.from.y)
+  (cross, dot) = (ax * by - ay * bx, ax * bx + ay * by)
+  Bend {
+    before,
+    after,
+    turn: if cross == 0.0 and dot < 0.0 { pi } else { cross.atan2(dot) },
+    style,
+  }
+}
+
+// A side is 1 for the left, and -1 for the right.
+fn Bend.outside(self) -> F64 {
+  if @turn > 0.0 { -1.0 } else { 1.0 }
+}
+
+fn Bend.can_meet(self) -> Bool { @before.to.width == @after.from.width and @turn != pi }
+
+fn Bend.is_mitered(self) -> Bool {
+  @style.join is :miter and @can_meet() and 1.0 / (@turn / 2.0).cos() <= @style.miter_limit
+}
+
+// How much longer the edges on one side are than their segments. Only the corner's width counts.
+fn Bend.overhang(self, side: F64) -> F64 {
+  meeting = @before.to.width / 2.0 * (@turn.abs() / 2.0).tan()
+  if side == @outside() {
+    return if @is_mitered() { meeting } else { 0.0 }
+  }
+
+  has_room = 2.0 * meeting <= min(@before.length, @after.length)
+  if @can_meet() and has_room { -meeting } else { 0.0 }
+}
+
+fn vertex_of(stretch: Stretch, ahead: F64, across: F64) -> Vertex {
+  (cos, sin) = (stretch.heading.cos(), stretch.heading.sin())
+  Vertex {
+    x: stretch.from.x + ahead * cos - across * sin,
+    y: stretch.from.y + ahead * sin + across * cos,
+    segment: stretch.segment,
+    along: stretch.along + ahead,
+    across,
+  }
+}
+
+fn body(stretch: Stretch, start: Bend?, end: Bend?) -> Polygon {
+  at_start = [-1.0, 1.0].map(side => {
+    overhang = start.map(bend => bend.overhang(side)) else 0.0
+    vertex_of(stretch, -overhang, side * stretch.from.width / 2.0)
+  })
+
+  at_end = [-1.0, 1.0].map(side => {
+    overhang = end.map(bend => bend.overhang(side)) else 0.0
+    vertex_of(stretch, stretch.length + overhang, side * stretch.to.width / 2.0)
+  })
+
+  (from, to) = (vertex_of(stretch, 0.0, 0.0), vertex_of(stretch, stretch.length, 0.0))
+  [from, at_start[0], at_end[0], to, at_end[1], at_start[1]]
+}
+
+fn join(bend: Bend) -> Polygon {
+  if bend.turn == 0.0 or bend.is_mitered() { return [] }
+  var steps = 1
+  if bend.style.join is :round {
+    while bend.turn.abs() / F64(steps) > pi / F64(bend.style.round_steps) + 1e-9 { steps += 1 }
+  }
+
+  center = vertex_of(bend.before, bend.before.length, 0.0)
+  [center] + List.filled_by(steps + 1, step => {
+    part = F64(step) / F64(steps)
+    across =
+      bend.outside() * (bend.before.to.width * (1.0 - part) + bend.after.from.width * part) / 2.0
+    angle = bend.before.heading + pi / 2.0 + bend.turn * part
+    Vertex {
+      ..center,
+      x: center.x + across * angle.cos(),
+      y: center.y + across * angle.sin(),
+      across,
+    }
+  })
+}
+
+// The cap extends from `ahead` on its stretch by `reach`, which is negative at the start.
+fn cap(shape: Cap, stretch: Stretch, ahead: F64, reach: F64, round_steps: u16) -> Polygon {
+  rim: List<(F64, F64)> = match shape {
+    :butt => []
+    :square => [(0.0, 1.0), (1.0, 1.0), (1.0, -1.0), (0.0, -1.0)]
+    :round => List.filled_by(Int(round_steps) + 1, step => {
+      angle = pi * F64(step) / F64(round_steps)
+      (angle.sin(), angle.cos())
+    })
+  }
+
+  rim.map(((out, aside)) => vertex_of(stretch, ahead + out * reach, aside * reach))
+}
+
+fn polygons_of(all: [Stretch], style: Style) -> List<Polygon> {
+  (first, last) = (all[0], all[all.size - 1])
+  bends = List.filled_by(all.size - 1, i => bend_between(all[i], all[i + 1], style))
+  var polygons = bends.map(join)
+  for i, stretch in all { polygons.push(body(stretch, bends.get(i - 1), bends.get(i))) }
+  polygons.push(cap(style.start_cap, first, 0.0, -first.from.width / 2.0, style.round_steps))
+  polygons.push(cap(style.end_cap, last, last.length, last.to.width / 2.0, style.round_steps))
+  polygons
+}
+
+fn edges_of(polygon: Polygon) -> List<(Vertex, Vertex)> {
+  List.filled_by(polygon.size, i => (polygon[i], polygon[(i + 1) % polygon.size]))
+}
+
+fn area_of(polygon: Polygon) -> F64 {
+  edges_of(polygon).sum(((a, b)) => a.x * b.y - a.y * b.x).abs() / 2.0
+}
+
+// A place is inside if a ray from it crosses an odd number of edges.
+fn is_inside(polygon: Polygon, x: F64, y: F64) -> Bool {
+  crossings = edges_of(polygon).count(((a, b)) => {
+    (a.y > y) != (b.y > y) and x < a.x + (b.x - a.x) * (y - a.y) / (b.y - a.y)
+  })
+
+  crossings % 2 == 1
+}
+
+fn is_among(vertex: Vertex, others: [Vertex]) -> Bool {
+  others.any(other => {
+    other.segment == vertex.segment
+      and other.x.is_near(vertex.x, 1e-9)
+      and other.y.is_near(vertex.y, 1e-9)
+      and other.along.is_near(vertex.along, 1e-9)
+      and other.across.is_near(vertex.across, 1e-9)
+  })
+}
+
+// The mesh has the model's vertices, and covers each place as many times as the model does.
+fn expect_model(points: [Point], style: Style) {
+  all = stretches(points)
+  if all.is_empty() { return }
+  mesh = Ribbon.new(points, style).mesh()
+  polygons = polygons_of(all, style)
+
+  vertices = polygons.flat_map(polygon => polygon)
+  for vertex in mesh.vertices { expect is_among(vertex, vertices) }
+  for vertex in vertices { expect is_among(vertex, mesh.vertices) }
+
+  // The area would show a sliver that the samples miss.
+  expect area(mesh).is_near(polygons.sum(area_of), 1e-9)
+  for (x, y) in samples_around(points) {
+    expect layers_at(mesh, x, y) == polygons.count(polygon => is_inside(polygon, x, y))
+  }
+}
+
+test "a line that tapers matches the model" (sketch: Sketch) {
+  expect_model(sketch.points(), sketch.style())
+}
+
+test "a line of one width matches the model" (sketch: Sketch) {
+  expect_model(sketch.points().map(at => Point { ..at, width: 1.46 }), sketch.style())
+}
+
+test "every corner on a small grid matches the model, as it narrows, widens or jumps" {
+  style = Style { join: each(Join.all), miter_limit: Limit.usual.value, round_steps: 4 }
+  (start, before, after, end) =
+    each((0.0, 1.46, 1.46, 4.38), (2.19, 0.73, 0.73, 0.0), (0.73, 0.73, 2.19, 1.46))
+  for x in -3..=3 {
+    for y in -3..=3 {
+      corner = [point(0.0, 0.0, before), point(0.0, 0.0, after)]
+      expect_model([point(-2.0, -1.0, start)] + corner + [point(F64(x), F64(y), end)], style)
+    }
+  }
+}

@@ -1,0 +1,72 @@
+// Generated lines for the models. They're on a small grid, and have few widths, so repeats,
+// reversals and jumps in width are all common.
+import thick_lines { Cap, Join, Point, Style }
+import ./helpers { point }
+
+pub type Coordinate = Int where 0 <= it <= 6
+pub type Width = Int where 0 <= it <= 5
+pub type Steps = u16 where 2 <= it <= 9
+
+// No corner on the grid is exactly at one of these limits.
+pub table Limit | value: F64 {
+  tight         | 1.21
+  usual         | 4.03
+  loose         | 50.1
+}
+
+pub type Move = to(Coordinate, Coordinate, Width) | stay(Width) | back(Width)
+pub type Moves = List<Move> where it.size <= 10
+pub data Sketch { moves: Moves, join: Join, caps: (Cap, Cap), limit: Limit, steps: Steps }
+
+pub fn Sketch.style(self) -> Style {
+  (start_cap, end_cap) = @caps
+  Style { join: @join, start_cap, end_cap, miter_limit: @limit.value, round_steps: @steps }
+}
+
+// With widths in steps of 0.73, no trim is exactly half of a segment.
+pub fn Sketch.points(self) -> List<Point> {
+  var points: List<Point> = [point(3.0, 3.0, 1.46)]
+  for move in @moves {
+    (last, earlier) = (points[points.size - 1], points[max(points.size - 2, 0)])
+    points.push(match move {
+      :to(x, y, width) => point(F64(x), F64(y), 0.73 * F64(width))
+      :stay(width) => Point { ..last, width: 0.73 * F64(width) }
+      :back(width) => Point { ..earlier, width: 0.73 * F64(width) }
+    })
+  }
+
+  points
+}
+
+// A segment that has a length. `along` is the length of the line before it.
+pub data Stretch { segment: Size, from: Point, to: Point, heading: F64, length: F64, along: F64 }
+
+pub fn stretches(points: [Point]) -> List<Stretch> {
+  var all = List<Stretch>(), along = 0.0
+  for i in 1..points.size {
+    (from, to) = (points[i - 1], points[i])
+    if (from.x, from.y) == (to.x, to.y) { continue }
+    (dx, dy) = (to.x - from.x, to.y - from.y)
+    all.push(Stretch {
+      segment: i - 1,
+      from,
+      to,
+      heading: dy.atan2(dx),
+      length: dx.hypot(dy),
+      along,
+    })
+
+    along += dx.hypot(dy)
+  }
+
+  all
+}
+
+// The samples spiral out from each point, at angles that miss every edge.
+pub fn samples_around(points: [Point]) -> List<(F64, F64)> {
+  points.flat_map(center => List.filled_by(24, i => {
+    distance = 0.0131 * F64((i + 2) * (i + 2)).pow(0.85)
+    angle = F64(i + 1) * 2.39996
+    (center.x + distance * angle.cos(), center.y + distance * angle.sin())
+  }))
+}
