@@ -46,3 +46,14 @@ pub fn has_clockwise_triangle(mesh: Mesh) -> Bool {
     signed_area(a, b, c.x, c.y) < -1e-9
   })
 }
+
+// The edges that no other triangle shares, bit for bit.
+pub fn outline(mesh: Mesh) -> List<(Vertex, Vertex)> {
+  var edges = List<(Vertex, Vertex)>()
+  for triangle in mesh.triangles {
+    (a, b, c) = vertices_of(mesh, triangle)
+    edges.extend([(a, b), (b, c), (c, a)])
+  }
+
+  edges.filter(((a, b)) => not edges.any(((c, d)) => (a.x, a.y, b.x, b.y) == (d.x, d.y, c.x, c.y)))
+}

@@ -2,7 +2,7 @@
 // README.md and NOTES.md, works with angles, and calls none of the package's code.
 import math { pi }
 import thick_lines { Cap, Join, Point, Ribbon, Style, Vertex }
-import ./helpers { area, layers_at, point }
+import ./helpers { area, layers_at, outline, point }
 import ./sketches { Limit, Sketch, Stretch, samples_around, stretches }
 
 type Polygon = List<Vertex>
@@ -43,6 +43,11 @@ fn Bend.overhang(self, side: F64) -> F64 {
 
   has_room = 2.0 * meeting <= min(@before.length, @after.length)
   if @can_meet() and has_room { -meeting } else { 0.0 }
+}
+
+// Segments share no edge where they overlap, or where the line goes straight on at another width.
+fn Bend.has_seam(self, side: F64) -> Bool {
+  if @turn == 0.0 { @can_meet() } else { side == @outside() or @overhang(side) != 0.0 }
 }
 
 fn vertex_of(stretch: Stretch, ahead: F64, across: F64) -> Vertex {
@@ -107,9 +112,13 @@ fn cap(shape: Cap, stretch: Stretch, ahead: F64, reach: F64, round_steps: u16) -
   rim.map(((out, aside)) => vertex_of(stretch, ahead + out * reach, aside * reach))
 }
 
+fn bends_of(all: [Stretch], style: Style) -> List<Bend> {
+  List.filled_by(max(all.size - 1, 0), i => bend_between(all[i], all[i + 1], style))
+}
+
 fn polygons_of(all: [Stretch], style: Style) -> List<Polygon> {
   (first, last) = (all[0], all[all.size - 1])
-  bends = List.filled_by(all.size - 1, i => bend_between(all[i], all[i + 1], style))
+  bends = bends_of(all, style)
   var polygons = bends.map(join)
   for i, stretch in all { polygons.push(body(stretch, bends.get(i - 1), bends.get(i))) }
   polygons.push(cap(style.start_cap, first, 0.0, -first.from.width / 2.0, style.round_steps))
@@ -178,6 +187,39 @@ test "every corner on a small grid matches the model, as it narrows, widens or j
     for y in -3..=3 {
       corner = [point(0.0, 0.0, before), point(0.0, 0.0, after)]
       expect_model([point(-2.0, -1.0, start)] + corner + [point(F64(x), F64(y), end)], style)
+    }
+  }
+}
+
+// This keeps the outline away from the center line, so that only a crack or a corner can bring it
+// there.
+fn widened(points: [Point]) -> List<Point> {
+  points.map(at => Point { ..at, width: at.width + 0.73 })
+}
+
+test "every seam is closed, bit for bit" (sketch: Sketch) {
+  points = widened(sketch.points())
+  style = Style { ..sketch.style(), start_cap: :round, end_cap: :square }
+  bends = bends_of(stretches(points), style)
+  for (a, b) in outline(Ribbon.new(points, style).mesh()) {
+    if a.across != 0.0 and b.across != 0.0 { continue }
+    side = (a.across + b.across).sign()
+    expect a.along == b.along
+    expect bends.any(bend => bend.after.along.is_near(a.along, 1e-9) and not bend.has_seam(side))
+  }
+}
+
+// This holds whatever the rule is for a tapered corner.
+test "no trim or taper makes a line thinner than its narrowest point" (sketch: Sketch) {
+  points = widened(sketch.points())
+  mesh = Ribbon.new(points, sketch.style()).mesh()
+  radius = (points.map(at => at.width).min() else panic("a sketch has a point")) / 2.0
+  for stretch in stretches(points) {
+    for part in [0.0013, 0.1371, 0.5023, 0.8617, 0.9989] {
+      for side in [-0.9991, -0.4703, 0.4703, 0.9991] {
+        sample = vertex_of(stretch, part * stretch.length, side * radius)
+        expect layers_at(mesh, sample.x, sample.y) > 0
+      }
     }
   }
 }
