@@ -87,6 +87,7 @@ pub fn Ribbon.new(points: [Point], style: Style = Style {}) -> Ribbon fails Prob
   claim if not is_valid { fails }
   claim if is_valid and points.size <= 65_000 { succeeds }
   claim if succeeds { identical(result.style, style) }
+  claim if fails problem { problem.is_first_in(points, style) }
 
   if not style.has_valid_miter_limit() { fail :bad_miter_limit }
   if style.round_steps < 2 { fail :bad_round_steps }
@@ -182,11 +183,26 @@ fn Point.has_valid_width(self) -> Bool { 0.0 <= @width <= max_magnitude }
 
 fn Style.has_valid_miter_limit(self) -> Bool { 1.0 <= @miter_limit <= max_magnitude }
 
-spec fn Point.is_valid(self) -> Bool {
-  -1e19 <= @x <= 1e19 and -1e19 <= @y <= 1e19 and 0.0 <= @width <= 1e19
-}
+spec fn Point.is_in_range(self) -> Bool { -1e19 <= @x <= 1e19 and -1e19 <= @y <= 1e19 }
+
+spec fn Point.is_valid(self) -> Bool { @is_in_range() and 0.0 <= @width <= 1e19 }
 
 spec fn Style.is_valid(self) -> Bool { 1.0 <= @miter_limit <= 1e19 and @round_steps >= 2 }
+
+// What the problem names is wrong, and nothing before it is.
+spec fn Problem.is_first_in(self, points: [Point], style: Style) -> Bool {
+  match self {
+    :bad_miter_limit => not (1.0 <= style.miter_limit <= 1e19)
+    :bad_round_steps => 1.0 <= style.miter_limit <= 1e19 and style.round_steps < 2
+    :bad_position(i) => is_first_bad_point(points, style, i) and not points[i].is_in_range()
+    :bad_width(i) => is_first_bad_point(points, style, i) and points[i].is_in_range()
+    :too_many_vertices => style.is_valid() and every point in points { point.is_valid() }
+  }
+}
+
+spec fn is_first_bad_point(points: [Point], style: Style, index: Int) -> Bool {
+  style.is_valid() and points.find_where(point => not point.is_valid()) == index
+}
 
 spec fn Ribbon.has_true_counts(self) -> Bool {
   steps = joint_steps(@corners)
