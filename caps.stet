@@ -23,29 +23,45 @@ fn Style.cap_triangles(self, end: End) -> Int {
 
 fn Mesh.add_cap(edit self, end: End, section: Section, row: Row<u32>, style: Style) {
   proved require style.round_steps >= 2 and @has_room(style.cap_vertices(end)) and @has_row(row)
+  proved require is_row_around(row, row.center)
   claim @has_grown(old self, style.cap_vertices(end), style.cap_triangles(end))
+  spec first = old @vertices.size
+  spec rim = style.cap_rim(end, section)
+  claim @has_added(old self, rim, style.cap_faces(end, row.center, first))
 
-  cap = style.cap_at(end)
-  if cap is :butt { return }
+  if style.cap_at(end) is :butt { return }
   edges = if end is :start { row.turned_around() } else { row }
   var from = edges.right
   for step in 1..style.cap_triangles(end) {
-    invariant @has_grown(old self, step - 1, step - 1) and from < @vertices.size
+    invariant @has_grown(old self, step - 1, step - 1)
+    invariant from == if step == 1 { edges.right } else { first + step - 2 }
+    invariant @has_added(
+      old self,
+      rim[..step - 1],
+      fan(:right, row.center, edges.right, first, step - 1),
+    )
 
-    // The rim runs from (1, 0) to (-1, 0), where y points out of the line.
-    on_rim = if cap is :round {
-      Arc { angle: pi, steps: style.round_steps }.point(step)
-    } else {
-      vec2(if step == 1 { 1.0 } else { -1.0 }, 1.0)
-    }
-
-    offset = on_rim * (end.outward * section.radius)
-    to = @add_vertex(section.vertex(offset.y, -offset.x))
+    to = @add_vertex(style.cap_vertex(end, section, step))
     @add_triangle(edges.center, from, to)
     from = to
   }
 
   @add_triangle(edges.center, from, edges.left)
+}
+
+fn Style.cap_vertex(self, end: End, section: Section, step: Int) -> Vertex {
+  proved require @round_steps >= 2
+  claim result.fits_f32()
+
+  // The rim runs from (1, 0) to (-1, 0), where y points out of the line.
+  on_rim = if @cap_at(end) is :round {
+    Arc { angle: pi, steps: @round_steps }.point(step)
+  } else {
+    vec2(if step == 1 { 1.0 } else { -1.0 }, 1.0)
+  }
+
+  offset = on_rim * (end.outward * section.radius)
+  section.vertex(offset.y, -offset.x)
 }
 
 fn Style.cap_at(self, end: End) -> Cap {

@@ -164,14 +164,24 @@ spec fn joint_steps(corners: [Corner]) -> Int { corners.sum(corner => Int(corner
 // segment before it, which the fan belongs to.
 fn Mesh.add_joint(edit self, corner: Corner, before: Section, after: Section, end: Row<u32>) {
   proved require @has_room(corner.joint.steps()) and @has_row(end)
+  proved require is_row_around(end, end.center)
   claim @has_grown(old self, corner.joint.steps(), corner.joint.steps())
+  spec first = old @vertices.size
+  spec rim = corner.rim(before, after)
+  claim @has_added(old self, rim, corner.faces(end.center, first))
 
   if corner.joint.steps() == 0 { return }
   side = corner.outside
   var from = end.on(side)
   if corner.joint is :round(arc) {
     for step in 1..Int(arc.steps) {
-      invariant @has_grown(old self, step - 1, step - 1) and from < @vertices.size
+      invariant @has_grown(old self, step - 1, step - 1)
+      invariant from == if step == 1 { end.on(side) } else { first + step - 2 }
+      invariant @has_added(
+        old self,
+        rim[..step - 1],
+        fan(side, end.center, end.on(side), first, step - 1),
+      )
 
       to = @add_vertex(rim_vertex(before, after, side, arc, step))
       @add_fan_triangle(side, end.center, from, to)
@@ -201,6 +211,7 @@ fn rim_vertex(before: Section, after: Section, side: Side, arc: Arc, step: Int) 
 fn Mesh.add_fan_triangle(edit self, side: Side, center: u32, from: u32, to: u32) {
   proved require center < @vertices.size and from < @vertices.size and to < @vertices.size
   claim @has_grown(old self, 0, 1)
+  claim @has_added(old self, [], [fan_face(side, center, from, to)])
 
   match side {
     :left => @add_triangle(center, to, from)

@@ -25,12 +25,16 @@ pub fn Mesh.new() -> Mesh { Mesh { vertices: [], triangles: [] } }
 
 // Makes room for this many more vertices and triangles.
 pub fn Mesh.reserve(edit self, vertex_count: Size, triangle_count: Size) {
+  claim identical(self, old self)
+
   @vertices.reserve(vertex_count)
   @triangles.reserve(triangle_count)
 }
 
 // Empties the mesh, and keeps its memory for the next frame.
 pub fn Mesh.clear(edit self) {
+  claim @vertices.is_empty() and @triangles.is_empty()
+
   @triangles.clear()
   @vertices.clear()
 }
@@ -39,6 +43,7 @@ pub fn Mesh.clear(edit self) {
 fn Mesh.add_vertex(edit self, vertex: Vertex) -> u32 {
   proved require @has_room(1) and vertex.fits_f32()
   claim result == old @vertices.size and @has_grown(old self, 1, 0)
+  claim @has_added(old self, [vertex], [])
 
   index = u32(@vertices.size)
   @vertices.push(vertex)
@@ -48,6 +53,7 @@ fn Mesh.add_vertex(edit self, vertex: Vertex) -> u32 {
 fn Mesh.add_triangle(edit self, a: u32, b: u32, c: u32) {
   proved require a < @vertices.size and b < @vertices.size and c < @vertices.size
   claim @has_grown(old self, 0, 1)
+  claim @has_added(old self, [], [face(a, b, c)])
 
   @triangles.push(Triangle { a, b, c })
 }

@@ -137,7 +137,13 @@ fn Section.square_row(self) -> Row<Vertex> {
 fn Mesh.add_body(edit self, start_row: Row<Vertex>, end_row: Row<Vertex>) -> (Row<u32>, Row<u32>) {
   proved require @has_room(body_vertices) and row_fits_f32(start_row) and row_fits_f32(end_row)
   claim @has_grown(old self, body_vertices, body_triangles)
-  claim @has_row(result.0) and @has_row(result.1)
+  spec first = old @vertices.size
+  claim is_row_around(result.0, first + 1) and is_row_around(result.1, first + 4)
+  claim @has_added(
+    old self,
+    row_vertices(start_row) + row_vertices(end_row),
+    body_faces(start_row, end_row, first),
+  )
 
   start = @add_row(start_row)
   end = @add_row(end_row)
@@ -155,7 +161,11 @@ fn Mesh.add_body(edit self, start_row: Row<Vertex>, end_row: Row<Vertex>) -> (Ro
 
 fn Mesh.add_taper(edit self, wide: Row<u32>, narrow: Row<u32>) {
   proved require @has_row(wide) and @has_row(narrow)
+  spec right = wide.right - wide.center
+  proved require wide.left == wide.center - right
+  proved require narrow.left == narrow.center - right and narrow.right == narrow.center + right
   claim @has_grown(old self, 0, body_triangles)
+  claim @has_added(old self, [], taper_faces(wide.center, narrow.center, right))
 
   @add_triangle(wide.center, narrow.center, narrow.left)
   @add_triangle(wide.center, narrow.left, wide.left)
@@ -165,7 +175,8 @@ fn Mesh.add_taper(edit self, wide: Row<u32>, narrow: Row<u32>) {
 
 fn Mesh.add_row(edit self, row: Row<Vertex>) -> Row<u32> {
   proved require @has_room(3) and row_fits_f32(row)
-  claim @has_grown(old self, 3, 0) and @has_row(result)
+  claim @has_grown(old self, 3, 0) and is_row_around(result, old @vertices.size + 1)
+  claim @has_added(old self, row_vertices(row), [])
 
   Row {
     left: @add_vertex(row.left),

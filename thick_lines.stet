@@ -6,7 +6,7 @@ pub module
 
 must only panic explicitly
 
-part segments, corners, caps, meshes, rounding
+part segments, corners, caps, meshes, layout, rounding
 
 import math { pi }
 import vectors { Vec2, vec2 }
@@ -123,6 +123,8 @@ pub fn Ribbon.new(points: [Point], style: Style = Style {}) -> Ribbon fails Prob
 // Builds the triangles, in a mesh of their own.
 pub fn Ribbon.mesh(self) -> Mesh {
   claim result.vertices.size == @vertex_count and result.triangles.size == @triangle_count
+  claim identical(result.vertices, @vertices_until(@segments.size))
+  claim result.faces() == @faces_until(@segments.size, 0)
 
   var mesh = Mesh.new()
   mesh.add_ribbon(self)
@@ -145,10 +147,14 @@ pub fn Mesh.add(edit self, ribbon: Ribbon) fails Problem {
 fn Mesh.add_ribbon(edit self, ribbon: Ribbon) {
   proved require @has_room(ribbon.vertex_count)
   claim @has_grown(old self, ribbon.vertex_count, ribbon.triangle_count)
+  spec first = old @vertices.size
+  spec count = ribbon.segments.size
+  claim @has_added(old self, ribbon.vertices_until(count), ribbon.faces_until(count, first))
 
   @reserve(ribbon.vertex_count, ribbon.triangle_count)
   for i, segment in ribbon.segments {
     invariant @has_grown(old self, ribbon.vertices_before(i), ribbon.triangles_before(i))
+    invariant @has_added(old self, ribbon.vertices_until(i), ribbon.faces_until(i, first))
 
     (start, end) = @add_body(ribbon.start_row(i), ribbon.end_row(i))
     if i == 0 { @add_cap(:start, segment.start, start, ribbon.style) }
