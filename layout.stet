@@ -130,6 +130,22 @@ spec fn fan_face(side: Side, center: Int, from: Int, to: Int) -> Face {
   if side is :left { face(center, to, from) } else { face(center, from, to) }
 }
 
+spec fn shifted(faces: [Face], shift: Int) -> [Face] {
+  faces.map(old_face => face(old_face.a + shift, old_face.b + shift, old_face.c + shift))
+}
+
+// Where a ribbon starts in a mesh changes nothing about its triangles but their numbering.
+proof fn faces_move_with_vertices(ribbon: Ribbon, done: Int, first: Int) {
+  require 0 <= done <= ribbon.segments.size
+  decreases done
+  claim ribbon.faces_until(done, first) == shifted(ribbon.faces_until(done, 0), first)
+
+  if done == 0 { return }
+  faces_move_with_vertices(ribbon, done - 1, first)
+  at = ribbon.vertices_before(done - 1)
+  prove ribbon.faces_at(done - 1, first + at) == shifted(ribbon.faces_at(done - 1, at), first)
+}
+
 // The check on sines and cosines could panic, and a spec needs a value even then. To a proof, these
 // are none in that case, when no mesh is built, so it doesn't matter what takes their place.
 fn known_cap_vertex(style: Style, end: End, section: Section, step: Int) -> Vertex? {

@@ -79,3 +79,18 @@ pub spec fn Mesh.has_grown(self, before: Mesh, vertex_count: Int, triangle_count
   @vertices.size == before.vertices.size + vertex_count
     and @triangles.size == before.triangles.size + triangle_count
 }
+
+// The mesh has all of `first` unchanged, and then all of `second`, whose triangles are renumbered
+// to keep their own vertices.
+pub spec fn Mesh.is_made_of(self, first: Mesh, second: Mesh) -> Bool {
+  shift = first.vertices.size
+  identical(@vertices, first.vertices + second.vertices)
+    and @triangles.size == first.triangles.size + second.triangles.size
+    and every i, triangle in first.triangles { @triangles[i] == triangle }
+    and every i, triangle in second.triangles {
+      moved = @triangles[first.triangles.size + i]
+      moved.a == triangle.a + shift
+        and moved.b == triangle.b + shift
+        and moved.c == triangle.c + shift
+    }
+}

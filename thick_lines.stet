@@ -140,6 +140,10 @@ pub fn Mesh.add(edit self, ribbon: Ribbon) fails Problem {
     @has_grown(old self, ribbon.vertex_count, ribbon.triangle_count)
   }
 
+  claim if succeeds and ribbon.mesh() returns alone { @is_made_of(old self, alone) }
+
+  proof faces_move_with_vertices(ribbon, ribbon.segments.size, @vertices.size)
+
   if @vertices.size + ribbon.vertex_count > max_vertices { fail :too_many_vertices }
   @add_ribbon(ribbon)
 }

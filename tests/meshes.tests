@@ -1,5 +1,6 @@
-import thick_lines { Mesh, Ribbon, Style }
+import thick_lines { Mesh, Ribbon, Style, Vertex }
 import ./helpers { area, line, point, vertices_of }
+import ./sketches { Sketch }
 
 test "several ribbons share a mesh, and each keeps its own triangles" {
   first = Ribbon.new(line([(0.0, 0.0), (5.0, 0.0), (5.0, 5.0)]), Style { join: :round })
@@ -12,6 +13,24 @@ test "several ribbons share a mesh, and each keeps its own triangles" {
   expect mesh.vertices == parts[0].vertices + parts[1].vertices
   expect mesh.triangles.map(triangle => vertices_of(mesh, triangle))
     == parts.flat_map(alone => alone.triangles.map(triangle => vertices_of(alone, triangle)))
+}
+
+test "adding any ribbons keeps what the mesh had, and adds what each would build" (
+  sketches: List<Sketch>,
+) {
+  var mesh = Mesh.new(), vertices = List<Vertex>(), drawn = List<(Vertex, Vertex, Vertex)>()
+  for sketch in sketches {
+    ribbon = Ribbon.new(sketch.points(), sketch.style())
+    mesh.reserve(ribbon.vertex_count, 0)
+    mesh.add(ribbon)
+
+    alone = ribbon.mesh()
+    vertices.extend(alone.vertices)
+    drawn.extend(alone.triangles.map(triangle => vertices_of(alone, triangle)))
+  }
+
+  expect mesh.vertices == vertices
+  expect mesh.triangles.map(triangle => vertices_of(mesh, triangle)) == drawn
 }
 
 test "a cleared mesh starts again" {
