@@ -1,4 +1,4 @@
-// Lemmas that carry the geometry of a miter through floating-point rounding. None is compiled.
+// Lemmas that carry the geometry of a line through floating-point rounding. None is compiled.
 
 part of thick_lines
 
@@ -43,4 +43,29 @@ proof fn reach_is_limited(slant: F64, radius: F64, limit: F64) {
   if not is_within_limit(slant, limit) { return }
   prove (slant / limit) * (slant / limit) <= 1.00000000001
   prove slant / limit <= 1.00000000001
+}
+
+// Only equal numbers have a difference of 0, however tiny they are.
+proof fn difference_is_kept(a: F64, b: F64) {
+  require a.abs() <= max_magnitude, b.abs() <= max_magnitude
+  claim (a - b == 0.0) == (a == b)
+}
+
+// One part of an offset comes back from its direction and its length.
+proof fn scaling_is_undone(part: F64, longer: F64, scaled: F64, scaled_length: F64) {
+  require part.abs() <= longer, 0.0 < longer <= 2.001e19
+  require scaled.abs() <= 1.0001, 0.9999 <= scaled_length <= 1.42
+  require scaled == part / longer or (scaled == part.sign() and part.abs() == longer)
+
+  spec length = longer * scaled_length
+  claim (scaled / scaled_length * length - part).abs() <= 1e-14 * length + 1e-30
+
+  prove (scaled / scaled_length * length - scaled * longer).abs() <= 2e-15 * longer + 1e-40 by {
+    cases scaled >= 0.0
+  }
+
+  prove (scaled * longer - part).abs() <= 2e-15 * longer + 1e-31 by {
+    cases part >= 0.0
+    cases longer < 1e-32
+  }
 }

@@ -46,17 +46,75 @@ fn Row.turned_around<T: Copy>(self) -> Row<T> {
   Row { left: @right, center: @center, right: @left }
 }
 
+// There's one segment for each move from a point to the next, in order.
+spec fn are_segments_of(segments: [Segment], points: [Point]) -> Bool {
+  indexes_of(segments) == moves_before(points.size - 1, points) and is_chain_on(segments, points)
+}
+
+spec fn indexes_of(segments: [Segment]) -> [Int] {
+  segments.map(segment => Int(segment.start.segment))
+}
+
+// The indexes, below `end`, of the points that aren't where the next one is.
+spec fn moves_before(end: Int, points: [Point]) -> [Int] {
+  if end <= 0 or end >= points.size { return [] }
+  (from, to) = (points[end - 1], points[end])
+  moves_before(end - 1, points) + if from.x == to.x and from.y == to.y { [] } else { [end - 1] }
+}
+
+// Each segment joins its own two points, and starts where the one before it ended.
+spec fn is_chain_on(segments: [Segment], points: [Point]) -> Bool {
+  every segment in segments { segment.is_between(points) }
+    and (segments.is_empty() or segments[0].start.along == 0.0)
+    and every i in 1..segments.size {
+      (before, after) = (segments[i - 1].end, segments[i].start)
+      before.center == after.center and before.along == after.along
+    }
+}
+
+spec fn Segment.is_between(self, points: [Point]) -> Bool {
+  index = @start.segment
+  if index + 1 >= points.size { return false }
+  (from, to) = (points[index], points[index + 1])
+  @start.is_at(from)
+    and @end.is_at(to)
+    and @end.segment == index
+    and @end.direction == @start.direction
+    and spans(@start.direction, @length, vec2(to.x - from.x, to.y - from.y))
+    and @end.along == @start.along + @length
+}
+
+spec fn Section.is_at(self, point: Point) -> Bool {
+  @center.x == point.x and @center.y == point.y and @radius == point.width / 2.0
+}
+
+// Going this far in this direction covers the offset, apart from rounding.
+spec fn spans(direction: Vec2<F64>, length: F64, offset: Vec2<F64>) -> Bool {
+  (direction.x * length - offset.x).abs() <= 1e-14 * length + 1e-30
+    and (direction.y * length - offset.y).abs() <= 1e-14 * length + 1e-30
+}
+
 // A point that repeats the one before it has no direction, so it makes no segment.
 fn segments_between(points: [Point]) -> List<Segment> {
   proved require every point in points { point.is_valid() }
   claim result.size <= points.size
+  claim are_segments_of(result, points)
 
   var segments = List<Segment>(), along = 0.0
   for next in 1..points.size {
     invariant 0.0 <= along <= max_along and segments.size < next
+    invariant indexes_of(segments) == moves_before(next - 1, points)
+    invariant is_chain_on(segments, points)
+    invariant if segments.last() is some(last) {
+      last.end.center == points[next - 1].position() and last.end.along == along
+    } else {
+      along == 0.0
+    }
 
     index = next - 1
     (from, to) = (points[index], points[next])
+    proof difference_is_kept(to.x, from.x)
+    proof difference_is_kept(to.y, from.y)
     (direction, length) = direction_and_length(to.position() - from.position()) else continue
     start = from.section(index, direction, along)
     along += length
@@ -71,8 +129,10 @@ fn segments_between(points: [Point]) -> List<Segment> {
 fn direction_and_length(offset: Vec2<F64>) -> (Vec2<F64>, F64)? {
   proved require offset.x.abs() <= 2.001e19 and offset.y.abs() <= 2.001e19
   claim if result is some((direction, length)) {
-    is_unit(direction) and 0.0 <= length <= max_length
+    is_unit(direction) and 0.0 <= length <= max_length and spans(direction, length, offset)
   }
+
+  claim (result is none) == (offset.x == 0.0 and offset.y == 0.0)
 
   (width, height) = (offset.x.abs(), offset.y.abs())
   longer = max(width, height)
@@ -87,6 +147,8 @@ fn direction_and_length(offset: Vec2<F64>) -> (Vec2<F64>, F64)? {
   prove scaled.x.abs() == 1.0 or scaled.y.abs() == 1.0
   scaled_length = scaled.length()
   prove 0.9999 <= scaled_length <= 1.42
+  proof scaling_is_undone(offset.x, longer, scaled.x, scaled_length)
+  proof scaling_is_undone(offset.y, longer, scaled.y, scaled_length)
   (scaled / scaled_length, longer * scaled_length)
 }
 

@@ -89,6 +89,12 @@ pub fn Ribbon.new(points: [Point], style: Style = Style {}) -> Ribbon fails Prob
   claim if succeeds { identical(result.style, style) }
   claim if fails problem { problem.is_first_in(points, style) }
 
+  // The ribbon follows the points. If they never move, it has no corners.
+  spec moves = not moves_before(points.size - 1, points).is_empty()
+  claim if succeeds {
+    if moves { are_segments_of(result.segments, points) } else { result.corners.is_empty() }
+  }
+
   if not style.has_valid_miter_limit() { fail :bad_miter_limit }
   if style.round_steps < 2 { fail :bad_round_steps }
   for index, point in points {
