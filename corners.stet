@@ -18,6 +18,7 @@ type Corner { outside: Side, joint: Joint, trim: F64? = none }
 fn corner_between(incoming: Segment, outgoing: Segment, style: Style) -> Corner {
   proved require style.is_valid()
   claim result.follows_miter_rule(incoming.end, outgoing.start, style)
+  claim result.outside == outside_of(incoming.end, outgoing.start)
   claim result.has_no_spike(incoming.end.radius, style.miter_limit)
 
   (before, after) = (incoming.end, outgoing.start)
@@ -29,7 +30,7 @@ fn corner_between(incoming: Segment, outgoing: Segment, style: Style) -> Corner 
   slant = slant_between(before, after)
   if slant is some(ratio) {
     proof limit_tests_agree(ratio, before.direction.dot(after.direction), style.miter_limit)
-    proof reach_is_limited(ratio, before.radius, style.miter_limit)
+    proof tip_is_limited(ratio, before.radius, style.miter_limit)
   }
 
   joint: Joint = match style.join {
@@ -48,24 +49,21 @@ fn corner_between(incoming: Segment, outgoing: Segment, style: Style) -> Corner 
   }
 }
 
-// SVG's rule, which the code doesn't use in this form: a miter is 1 / cos(turn / 2) radii long, and
-// the square of that is 2 / (1 + cos(turn)). Within rounding of the limit, either joint will do.
+// Within rounding of the limit, either joint will do.
 spec fn Corner.follows_miter_rule(self, before: Section, after: Section, style: Style) -> Bool {
   if style.join is not :miter { return @joint is not :miter(_) }
   if before.direction == after.direction { return @joint is :straight }
   if before.radius != after.radius { return @joint is :bevel }
-  bluntness = 1.0 + before.direction.dot(after.direction)
-  limit_squared = style.miter_limit * style.miter_limit
   match @joint {
-    :miter(_) => (bluntness + 1e-13) * limit_squared >= 2.0
-    :bevel => (bluntness - 1e-13) * limit_squared <= 2.0
+    :miter(_) => not exceeds_limit(before, after, style.miter_limit)
+    :bevel => not is_under_limit(before, after, style.miter_limit)
     :straight | :round(_) => false
   }
 }
 
-// No edge is extended by more than the limit times the radius, apart from rounding.
+// A miter's tip is no further from its point than the limit times the radius, apart from rounding.
 spec fn Corner.has_no_spike(self, radius: F64, miter_limit: F64) -> Bool {
-  if @joint is :miter(reach) { reach <= miter_limit * radius * 1.000000001 + 1e-30 } else { true }
+  if @joint is :miter(reach) { is_short(reach, radius, miter_limit * radius) } else { true }
 }
 
 // How far past a corner its outer edges meet, in radii, which is the tangent of half of the turn.

@@ -146,6 +146,35 @@ proof fn faces_move_with_vertices(ribbon: Ribbon, done: Int, first: Int) {
   prove ribbon.faces_at(done - 1, first + at) == shifted(ribbon.faces_at(done - 1, at), first)
 }
 
+// Segment i's vertices and triangles are where the quoted counts put them.
+proof fn segment_is_in_place(ribbon: Ribbon, i: Int, done: Int) {
+  require 0 <= i < done <= ribbon.segments.size
+  decreases done
+
+  spec vertices = ribbon.vertices_until(done)
+  spec faces = ribbon.faces_until(done, 0)
+  spec first = ribbon.vertices_before(i)
+  claim vertices.size == ribbon.vertices_before(done)
+    and faces.size == ribbon.triangles_before(done)
+  claim 0 <= first <= ribbon.vertices_before(i + 1) <= vertices.size
+  claim 0 <= ribbon.triangles_before(i) <= ribbon.triangles_before(i + 1) <= faces.size
+  claim identical(vertices[first..ribbon.vertices_before(i + 1)], ribbon.vertices_at(i))
+  claim faces[ribbon.triangles_before(i)..ribbon.triangles_before(i + 1)]
+    == ribbon.faces_at(i, first)
+
+  segment_has_its_counts(ribbon, done - 1)
+  if done > 1 { segment_is_in_place(ribbon, min(i, done - 2), done - 1) }
+}
+
+proof fn segment_has_its_counts(ribbon: Ribbon, i: Int) {
+  require 0 <= i < ribbon.segments.size
+
+  spec first = ribbon.vertices_before(i)
+  claim ribbon.vertices_at(i).size == ribbon.vertices_before(i + 1) - first
+  claim ribbon.faces_at(i, first).size
+    == ribbon.triangles_before(i + 1) - ribbon.triangles_before(i)
+}
+
 // The check on sines and cosines could panic, and a spec needs a value even then. To a proof, these
 // are none in that case, when no mesh is built, so it doesn't matter what takes their place.
 fn known_cap_vertex(style: Style, end: End, section: Section, step: Int) -> Vertex? {

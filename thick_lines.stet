@@ -6,7 +6,7 @@ pub module
 
 must only panic explicitly
 
-part segments, corners, caps, meshes, layout, rounding
+part segments, corners, caps, meshes, layout, miters, rounding
 
 import math { pi }
 import vectors { Vec2, vec2 }
@@ -70,6 +70,7 @@ pub type Ribbon {
   claim @corners.size == max(@segments.size - 1, 0)
   claim every i, corner in @corners {
     corner.follows_miter_rule(@segments[i].end, @segments[i + 1].start, @style)
+      and corner.outside == outside_of(@segments[i].end, @segments[i + 1].start)
       and corner.has_no_spike(@segments[i].end.radius, @style.miter_limit)
   }
 
@@ -131,6 +132,9 @@ pub fn Ribbon.mesh(self) -> Mesh {
   claim result.vertices.size == @vertex_count and result.triangles.size == @triangle_count
   claim identical(result.vertices, @vertices_until(@segments.size))
   claim result.faces() == @faces_until(@segments.size, 0)
+  claim every i in 0..@corners.size { @is_corner_drawn(i, result.vertices, result.faces()) } by {
+    corner_is_drawn(self, i)
+  }
 
   var mesh = Mesh.new()
   mesh.add_ribbon(self)

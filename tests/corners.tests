@@ -64,6 +64,21 @@ test "a miter is kept up to the limit, and beveled beyond it" {
   expect cut.vertices == Ribbon.new(right_angle(1.0), Style { join: :bevel }).mesh().vertices
 }
 
+test "a needle-sharp miter has its true length, and is cut as soon as the limit is less" {
+  // The tip of this corner is `length` half widths from its point.
+  (length, radius) = (each(1.001, 30.0, 1e4, 1e9, 1e15), each(1e-12, 1.0, 1e12))
+  opening = 2.0 * (1.0 / length).asin() * each(1.0, -1.0)
+  points = [(1.0, 0.0), (0.0, 0.0), (opening.cos(), opening.sin())].map(
+    ((x, y)) => point(x, y, 2.0 * radius)
+  )
+  (limit, expected) = each((length * 1.000001, length), (length * 0.999999, 1.0))
+
+  // Vertices 3 to 5 end the first segment.
+  end = Ribbon.new(points, Style { miter_limit: limit }).mesh().vertices[3..6]
+  outer = if opening > 0.0 { end[0] } else { end[2] }
+  expect (outer.x.hypot(outer.y) / radius / expected).is_near(1.0, 1e-9)
+}
+
 test "the default style is SVG's, with 16 steps in half a circle" {
   expect Style {}
     == Style { join: :miter, start_cap: :butt, end_cap: :butt, miter_limit: 4.0, round_steps: 16 }

@@ -1,0 +1,149 @@
+// What the miter limit means for the vertices and triangles of a finished mesh. None of this is
+// compiled.
+
+part of thick_lines
+
+// The rules for corner i of a ribbon, in a mesh that has only that ribbon.
+spec fn Ribbon.is_corner_drawn(self, i: Int, vertices: [Vertex], faces: [Face]) -> Bool {
+  require 0 <= i < @corners.size
+
+  if vertices.size != @vertex_count or faces.size != @triangle_count { return false }
+  (before, after, limit) = (@segments[i].end, @segments[i + 1].start, @style.miter_limit)
+  outside = outside_of(before, after)
+
+  // `end` and `start` are the indexes of the two segments' outer vertices at this corner.
+  (center, next) = (@vertices_before(i) + 4, @vertices_before(i + 1))
+  (end, start) = (outside.index_from(center), outside.index_from(next + 1))
+
+  has_no_spike = vertices[end].is_within(limit * before.radius, before.center)
+    and (vertices[start].is_with(vertices[end]) or vertices[start].is_square_to(after, outside))
+
+  // Both edges end square, and one triangle goes straight across from one to the other.
+  is_beveled = vertices[end].is_square_to(before, outside)
+    and vertices[start].is_square_to(after, outside)
+    and @faces_after_body(i) == 1
+    and faces[@triangles_before(i + 1) - 1] == fan_face(outside, center, end, next - 1)
+    and vertices[next - 1].is_with(vertices[start])
+
+  // Both edges end at one tip, and nothing else is added.
+  is_mitered = vertices[end].is_with(vertices[start]) and @faces_after_body(i) == 0
+
+  has_no_spike
+    and if @style.join is :miter and before.direction != after.direction {
+      if exceeds_limit(before, after, limit) or before.radius != after.radius {
+        is_beveled
+      } else if is_under_limit(before, after, limit) {
+        is_mitered
+      } else {
+        is_beveled or is_mitered
+      }
+    } else {
+      true
+    }
+}
+
+// The number of triangles that segment i has besides its body and a start cap.
+spec fn Ribbon.faces_after_body(self, i: Int) -> Int {
+  cap = if i == 0 { @style.cap_triangles(:start) } else { 0 }
+  @triangles_before(i + 1) - @triangles_before(i) - body_triangles - cap
+}
+
+spec fn outside_of(before: Section, after: Section) -> Side {
+  (a, b) = (before.direction, after.direction)
+  if a.x * b.y - a.y * b.x < 0.0 { :left } else { :right }
+}
+
+// SVG's rule, which the code doesn't use in this form: a miter is 1 / cos(turn / 2) radii long, and
+// the square of that is 2 / (1 + cos(turn)). Within rounding of the limit, neither of these holds.
+spec fn exceeds_limit(before: Section, after: Section, limit: F64) -> Bool {
+  (1.0 + before.direction.dot(after.direction) + 1e-13) * (limit * limit) < 2.0
+}
+
+spec fn is_under_limit(before: Section, after: Section, limit: F64) -> Bool {
+  (1.0 + before.direction.dot(after.direction) - 1e-13) * (limit * limit) > 2.0
+}
+
+spec fn Vertex.is_with(self, other: Vertex) -> Bool { @x == other.x and @y == other.y }
+
+spec fn Vertex.is_square_to(self, section: Section, side: Side) -> Bool {
+  @is_with(section.edge_vertex(side, 0.0)) and @is_within(section.radius, section.center)
+}
+
+// Measures from the vertex's own coordinates, and allows a billionth of the distance for rounding.
+spec fn Vertex.is_within(self, distance: F64, center: Vec2<F64>) -> Bool {
+  squared_ratio(gap(@x, center.x), gap(@y, center.y), distance) <= 1.000000001
+}
+
+// How far a coordinate is from the center's, beyond what rounding to a float of that size explains.
+spec fn gap(coordinate: F64, center: F64) -> F64 {
+  max((coordinate - center).abs() - 1e-15 * center.abs(), 0.0)
+}
+
+// The square of the length of (x, y), in units of a distance that may be 0.
+spec fn squared_ratio(x: F64, y: F64, distance: F64) -> F64 {
+  unit = distance + 1e-30
+  (x / unit) * (x / unit) + (y / unit) * (y / unit)
+}
+
+proof fn corner_is_drawn(ribbon: Ribbon, i: Int) {
+  require 0 <= i < ribbon.corners.size
+
+  spec count = ribbon.segments.size
+  spec vertices = ribbon.vertices_until(count)
+  spec faces = ribbon.faces_until(count, 0)
+  claim ribbon.is_corner_drawn(i, vertices, faces)
+
+  segment_is_in_place(ribbon, i, count)
+  segment_is_in_place(ribbon, i + 1, count)
+  (corner, before, after) =
+    (ribbon.corners[i], ribbon.segments[i].end, ribbon.segments[i + 1].start)
+  (center, next) = (ribbon.vertices_before(i) + 4, ribbon.vertices_before(i + 1))
+  side = corner.outside
+  prove identical(vertices[side.index_from(center)], corner.row_before(before).on(side))
+  prove identical(vertices[side.index_from(next + 1)], corner.row_after(before, after).on(side))
+  prove ribbon.faces_after_body(i) == corner.joint.steps()
+  prove if corner.joint is :bevel {
+    vertices[next - 1].is_with(after.edge_vertex(side, 0.0))
+      and faces[ribbon.triangles_before(i + 1) - 1]
+        == fan_face(side, center, side.index_from(center), next - 1)
+  }
+
+  outer_vertices_are_limited(corner, before, after, ribbon.style)
+}
+
+proof fn outer_vertices_are_limited(corner: Corner, before: Section, after: Section, style: Style) {
+  require style.is_valid()
+  require corner.follows_miter_rule(before, after, style),
+    corner.has_no_spike(before.radius, style.miter_limit)
+
+  spec side = corner.outside
+  spec limit = style.miter_limit
+  spec end = corner.row_before(before).on(side)
+  spec start = corner.row_after(before, after).on(side)
+  claim end.is_within(limit * before.radius, before.center)
+  claim if corner.joint is :miter(_) {
+    end.is_with(start)
+  } else {
+    end.is_square_to(before, side) and start.is_square_to(after, side)
+  }
+
+  if corner.joint is :miter(reach) {
+    edge_vertex_is_within(before, side, reach, limit * before.radius)
+  } else {
+    square_end_is_within(before, side, limit)
+    square_end_is_within(after, side, limit)
+  }
+}
+
+proof fn square_end_is_within(section: Section, side: Side, limit: F64) {
+  require 1.0 <= limit <= 1e19
+
+  spec vertex = section.edge_vertex(side, 0.0)
+  claim vertex.is_within(section.radius, section.center)
+  claim vertex.is_within(limit * section.radius, section.center)
+
+  radius_is_short(section.radius, section.radius)
+  edge_vertex_is_within(section, side, 0.0, section.radius)
+  radius_is_short(section.radius, limit * section.radius)
+  edge_vertex_is_within(section, side, 0.0, limit * section.radius)
+}
