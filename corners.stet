@@ -19,6 +19,7 @@ fn corner_between(incoming: Segment, outgoing: Segment, style: Style) -> Corner 
   proved require style.is_valid()
   claim result.follows_miter_rule(incoming.end, outgoing.start, style)
   claim result.outside == outside_of(incoming.end, outgoing.start)
+  claim result.has_room_in(incoming, outgoing)
   claim result.has_no_spike(incoming.end.radius, style.miter_limit)
 
   (before, after) = (incoming.end, outgoing.start)
@@ -64,6 +65,14 @@ spec fn Corner.follows_miter_rule(self, before: Section, after: Section, style: 
 // A miter's tip is no further from its point than the limit times the radius, apart from rounding.
 spec fn Corner.has_no_spike(self, radius: F64, miter_limit: F64) -> Bool {
   if @joint is :miter(reach) { is_short(reach, radius, miter_limit * radius) } else { true }
+}
+
+spec fn Corner.has_room_in(self, incoming: Segment, outgoing: Segment) -> Bool {
+  if @trim is some(trim) {
+    trim <= incoming.length / 2.0 and trim <= outgoing.length / 2.0
+  } else {
+    true
+  }
 }
 
 // How far past a corner its outer edges meet, in radii, which is the tangent of half of the turn.

@@ -42,6 +42,24 @@ spec fn Ribbon.is_corner_drawn(self, i: Int, vertices: [Vertex], faces: [Face]) 
     }
 }
 
+// The inside of a corner has no spike either. Its edges end square, or are both cut back to one
+// place on the first one's side, by no more than half of either segment.
+spec fn Ribbon.is_inside_drawn(self, i: Int, vertices: [Vertex]) -> Bool {
+  require 0 <= i < @corners.size
+
+  if vertices.size != @vertex_count { return false }
+  (incoming, outgoing) = (@segments[i], @segments[i + 1])
+  inside: Side = if outside_of(incoming.end, outgoing.start) is :left { :right } else { :left }
+  end = vertices[inside.index_from(@vertices_before(i) + 4)]
+  start = vertices[inside.index_from(@vertices_before(i + 1) + 1)]
+  match @corners[i].trim {
+    none => end.is_square_to(incoming.end, inside) and start.is_square_to(outgoing.start, inside)
+    some(trim) => 0.0 <= trim <= min(incoming.length, outgoing.length) / 2.0
+      and end.is_with(incoming.end.edge_vertex(inside, -trim))
+      and start.is_with(end)
+  }
+}
+
 // The number of triangles that segment i has besides its body and a start cap.
 spec fn Ribbon.faces_after_body(self, i: Int) -> Int {
   cap = if i == 0 { @style.cap_triangles(:start) } else { 0 }
@@ -109,6 +127,25 @@ proof fn corner_is_drawn(ribbon: Ribbon, i: Int) {
   }
 
   outer_vertices_are_limited(corner, before, after, ribbon.style)
+}
+
+proof fn inside_is_drawn(ribbon: Ribbon, i: Int) {
+  require 0 <= i < ribbon.corners.size
+
+  spec count = ribbon.segments.size
+  spec vertices = ribbon.vertices_until(count)
+  claim ribbon.is_inside_drawn(i, vertices)
+
+  segment_is_in_place(ribbon, i, count)
+  segment_is_in_place(ribbon, i + 1, count)
+  (corner, before, after) =
+    (ribbon.corners[i], ribbon.segments[i].end, ribbon.segments[i + 1].start)
+  (center, next) = (ribbon.vertices_before(i) + 4, ribbon.vertices_before(i + 1))
+  side: Side = if corner.outside is :left { :right } else { :left }
+  prove identical(vertices[side.index_from(center)], corner.row_before(before).on(side))
+  prove identical(vertices[side.index_from(next + 1)], corner.row_after(before, after).on(side))
+  square_end_is_within(before, side, 1.0)
+  square_end_is_within(after, side, 1.0)
 }
 
 proof fn outer_vertices_are_limited(corner: Corner, before: Section, after: Section, style: Style) {

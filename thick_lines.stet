@@ -71,6 +71,7 @@ pub type Ribbon {
   claim every i, corner in @corners {
     corner.follows_miter_rule(@segments[i].end, @segments[i + 1].start, @style)
       and corner.outside == outside_of(@segments[i].end, @segments[i + 1].start)
+      and corner.has_room_in(@segments[i], @segments[i + 1])
       and corner.has_no_spike(@segments[i].end.radius, @style.miter_limit)
   }
 
@@ -134,6 +135,10 @@ pub fn Ribbon.mesh(self) -> Mesh {
   claim result.faces() == @faces_until(@segments.size, 0)
   claim every i in 0..@corners.size { @is_corner_drawn(i, result.vertices, result.faces()) } by {
     corner_is_drawn(self, i)
+  }
+
+  claim every i in 0..@corners.size { @is_inside_drawn(i, result.vertices) } by {
+    inside_is_drawn(self, i)
   }
 
   var mesh = Mesh.new()
