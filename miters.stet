@@ -179,8 +179,12 @@ proof fn square_end_is_within(section: Section, side: Side, limit: F64) {
   claim vertex.is_within(section.radius, section.center)
   claim vertex.is_within(limit * section.radius, section.center)
 
+  // A square end is one radius across from its point, and no distance ahead.
   radius_is_short(section.radius, section.radius)
   edge_vertex_is_within(section, side, 0.0, section.radius)
+
   radius_is_short(section.radius, limit * section.radius)
+
+  // The same offset is within the limit, which is at least 1.
   edge_vertex_is_within(section, side, 0.0, limit * section.radius)
 }

@@ -53,7 +53,6 @@ proof fn tip_is_limited(slant: F64, radius: F64, limit: F64) {
   if not is_within_limit(slant, limit) { return }
   unit = limit * radius + 1e-30
   prove (slant / limit) * (slant / limit) + (1.0 / limit) * (1.0 / limit) <= 1.0000000000001
-  prove 0.0 <= slant / limit <= 1.0001
   prove 0.0 <= radius / unit <= 1.0 / limit + 1e-13
   prove 0.0 <= slant * radius / unit <= slant / limit + 1e-13
 }
@@ -61,8 +60,6 @@ proof fn tip_is_limited(slant: F64, radius: F64, limit: F64) {
 proof fn radius_is_short(radius: F64, distance: F64) {
   require 0.0 <= radius <= distance, distance <= max_reach
   claim is_short(0.0, radius, distance)
-
-  prove 0.0 <= radius / (distance + 1e-30) <= 1.0000000000001
 }
 
 // Turning an offset to a segment's direction, and adding it to the center, doesn't lengthen it.
