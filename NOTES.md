@@ -15,7 +15,7 @@
 6. Every vertex tells me its true segment, and its true distance along and across the line.
 
 ## Other rules
-- A corner that goes exactly straight on adds no triangles, in any style.
+- A corner that goes exactly straight on adds no triangles, in any style. If the width jumps there, the two segments share only their center, so their ends line up only to within rounding.
 - A round join uses the fewest steps that are no coarser than `round_steps` makes half a circle, to within a billionth of a step. If the width jumps there, its rim blends from one width to the other.
 - The inside of a corner isn't trimmed where the width jumps.
 - A complete reversal counts as a left turn, so its join has a negative `across`.

@@ -60,10 +60,19 @@ A million points take 0.1 to 0.2 s, and give 6 to 10 million vertices of 40 byte
 - The quoted counts are exactly the numbers of vertices and triangles that `mesh` builds, or `add` adds.
 - Every triangle's indexes refer to vertices that exist.
 - Every number in a mesh is finite, even as a 32-bit float. That rests on sines and cosines being from -1 to 1, which is checked on every call.
-- With miter joins, a corner that exceeds the limit is given a bevel. One that's within it is given a miter, unless the width jumps, and no miter extends an edge by more than the limit times half the width. To allow for rounding, a turn whose cosine is within 1e-13 of the sharpest allowed may get either. Finding the segments' directions from your points, and drawing the joint that was chosen, are only tested.
-- A number that's out of range is refused, and a good line of up to 65,000 points never is. That longer ones are accepted is only tested.
+- `add` keeps every vertex and triangle that the mesh had, and adds just those that `mesh` would build, renumbered. If it fails, nothing changes. `reserve` changes nothing, and `clear` leaves nothing.
+- A line that moves has one segment for each move from a point to the next, in order, with those points' positions and widths. A segment's direction and length lead from one point to the other, to within 1e-14 of its length plus 1e-30.
+- No corner has a spike. In the finished mesh, the two outer edges either end square, within their own half widths of the point, or share a tip that's within the limit times half the width. The inner edges end square too, or are cut back by no more than half of either segment. Distances are measured from the vertices' own coordinates. For rounding, they're allowed a billionth of the distance, 1e-15 of the point's coordinates, and 1e-30.
+- With miter joins, a corner that exceeds the limit, or where the width jumps, is beveled: both edges end square, and one triangle joins them. Any other turn has one tip and no more triangles. A turn whose cosine is within 1e-13 of the sharpest allowed may get either, though never a spike. With a limit in the millions, that takes in every corner that exceeds it.
+- A number that's out of range is refused, and the `Problem` names the first one. A good line of up to 65,000 points is never refused. That longer ones are accepted is only tested.
+
+The proofs about corners stop at how far a vertex may be from its point, and which vertices are joined. They place a square end or a trim by the code's own formula, and don't say that a tip or a trim is where the edges really cross. They say nothing of the shape of a round join, a cap or a dot.
 
 Apart from running out of memory, it can panic only if that check on sines and cosines fails, or a like one on a corner's angle.
 
 ## What's only tested
-The shape. For generated lines of one width, the area that's covered is compared with a plain model of the stroke. Lines that taper are tested for true segments and distances, for spikes, for folded triangles and for covering their center. Examples test the trims, and that there are no cracks.
+The rest of the shape, and each vertex's `segment`, `along` and `across`. The generated lines are mostly on a small grid, with many repeats, reversals and jumps in width.
+- Lines that taper, and lines of one width, are compared with a model that has a polygon for each segment, join and cap. They have to have its vertices and its area, and cover each sampled place as many times as it does. At a tapered corner, the model follows the choice in NOTES.md.
+- Without that choice, a line of one width is compared with a plain stroke, and a line that tapers is checked to be no thinner than its narrowest point.
+- No triangle is folded over, and the two sides of each seam match bit for bit, so there's no crack.
+- Examples test dots, very slight turns, and miters up to 1e15 half widths long.
