@@ -48,6 +48,21 @@ test "a reversal counts as a left turn, so its join is on the right" {
   }
 }
 
+// Doubling a float is exact, so these are on one straight line, though their differences round.
+fn rounded_reversal() -> List<Point> { line([(0.1, 0.3), (0.4, 1.2), (0.2, 0.6)]) }
+
+test "a reversal ends flat even if its segments' directions round differently" {
+  mesh = Ribbon.new(rounded_reversal(), Style { miter_limit: max_magnitude }).mesh()
+  expect mesh.vertices.all(vertex => vertex.y < 1.52)
+}
+
+test "a reversal's join is on the right even if its segments' directions round differently" {
+  mesh = Ribbon.new(rounded_reversal(), Style { join: each(Join.all) }).mesh()
+
+  // The first body has six vertices, and the join's come next.
+  expect mesh.vertices[6].across == -1.0
+}
+
 test "a miter extends both edges to the same tip" {
   turn = each(1.0, -1.0)
   mesh = Ribbon.new(right_angle(turn)).mesh()
