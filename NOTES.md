@@ -18,6 +18,6 @@
 - A corner that goes exactly straight on adds no triangles, in any style. If the width jumps there, the two segments share only their center, so their ends line up only to within rounding.
 - A round join uses the fewest steps that are no coarser than `round_steps` makes half a circle, to within a billionth of a step. If the width jumps there, its rim blends from one width to the other.
 - The inside of a corner isn't trimmed where the width jumps.
-- A complete reversal counts as a left turn, so its join has a negative `across`.
+- A turn within 1e-15 radians of a complete reversal is taken as one, since rounding hides the difference. It exceeds any miter limit. It counts as a left turn, so its join has a negative `across`.
 - A dot faces along the x axis, and its `segment` is 0, even if it has only one point. With two butt caps, or no points, the mesh is empty.
 - The style is checked before the points, including fields that it doesn't use. The miter limit comes before the round steps. A `Problem` names the first bad point, and its position before its width.

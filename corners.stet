@@ -25,7 +25,8 @@ fn corner_between(incoming: Segment, outgoing: Segment, style: Style) -> Corner 
   (before, after) = (incoming.end, outgoing.start)
 
   // A complete reversal turns neither way, and is taken as a left turn.
-  outside: Side = if before.direction.cross(after.direction) >= 0.0 { :right } else { :left }
+  turns_left = is_reversal(before, after) or before.direction.cross(after.direction) >= 0.0
+  outside: Side = if turns_left { :right } else { :left }
   if before.direction == after.direction { return Corner { outside, joint: :straight } }
 
   slant = slant_between(before, after)
@@ -48,6 +49,13 @@ fn corner_between(incoming: Segment, outgoing: Segment, style: Style) -> Corner 
   } else {
     Corner { outside, joint }
   }
+}
+
+// Even if three points are exactly in line, rounding can leave a sine of up to 7e-16 between their
+// directions. Its sign and its size then say nothing about the line.
+fn is_reversal(before: Section, after: Section) -> Bool {
+  before.direction.dot(after.direction) < 0.0
+    and before.direction.cross(after.direction).abs() < 1e-15
 }
 
 // Within rounding of the limit, either joint will do.
@@ -76,8 +84,8 @@ spec fn Corner.has_room_in(self, incoming: Segment, outgoing: Segment) -> Bool {
 }
 
 // How far past a corner its outer edges meet, in radii, which is the tangent of half of the turn.
-// The inner edges meet as far before it. Returns none if the width jumps, or if the line turns back
-// so sharply that no miter limit would allow it.
+// The inner edges meet as far before it. Returns none if the width jumps, or if the line doubles
+// back.
 fn slant_between(before: Section, after: Section) -> F64? {
   spec turn_cosine = before.direction.dot(after.direction)
   claim turn_cosine.abs() <= 1.001
@@ -86,19 +94,18 @@ fn slant_between(before: Section, after: Section) -> F64? {
     none => before.radius != after.radius or 1.0 + turn_cosine <= 5e-14
   }
 
-  claim if before.radius != after.radius { result is none }
+  claim if before.radius != after.radius or doubles_back(before, after) { result is none }
 
   proof turn_is_on_circle(before.direction, after.direction)
 
-  if before.radius != after.radius { return none }
+  if before.radius != after.radius or is_reversal(before, after) { return none }
   cosine = before.direction.dot(after.direction)
   sine = before.direction.cross(after.direction).abs()
 
   proof slant_formulas_hold(cosine, sine)
 
   // The two formulas are equal, and each is used where its sum doesn't cancel.
-  if cosine >= 0.0 { return sine / (1.0 + cosine) }
-  if sine < 1.0 / max_magnitude { none } else { (1.0 - cosine) / sine }
+  if cosine >= 0.0 { sine / (1.0 + cosine) } else { (1.0 - cosine) / sine }
 }
 
 // A miter's tip is one radius across from its point, and `slant` radii ahead.

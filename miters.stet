@@ -68,13 +68,21 @@ spec fn Ribbon.faces_after_body(self, i: Int) -> Int {
 
 spec fn outside_of(before: Section, after: Section) -> Side {
   (a, b) = (before.direction, after.direction)
-  if a.x * b.y - a.y * b.x < 0.0 { :left } else { :right }
+  if a.x * b.y - a.y * b.x < 0.0 and not doubles_back(before, after) { :left } else { :right }
+}
+
+// The directions are opposite, to within 1e-15 radians.
+spec fn doubles_back(before: Section, after: Section) -> Bool {
+  (a, b) = (before.direction, after.direction)
+  a.x * b.x + a.y * b.y < 0.0 and -1e-15 < a.x * b.y - a.y * b.x < 1e-15
 }
 
 // SVG's rule, which the code doesn't use in this form: a miter is 1 / cos(turn / 2) radii long, and
-// the square of that is 2 / (1 + cos(turn)). Within rounding of the limit, neither of these holds.
+// the square of that is 2 / (1 + cos(turn)). Within rounding of the limit, neither of these holds,
+// except that a reversal exceeds any limit.
 spec fn exceeds_limit(before: Section, after: Section, limit: F64) -> Bool {
-  (1.0 + before.direction.dot(after.direction) + 1e-13) * (limit * limit) < 2.0
+  doubles_back(before, after)
+    or (1.0 + before.direction.dot(after.direction) + 1e-13) * (limit * limit) < 2.0
 }
 
 spec fn is_under_limit(before: Section, after: Section, limit: F64) -> Bool {

@@ -22,7 +22,7 @@ proof fn turn_is_on_circle(a: Vec2<F64>, b: Vec2<F64>) {
 proof fn slant_formulas_hold(cosine: F64, sine: F64) {
   require is_on_circle(cosine, sine)
   claim if cosine >= 0.0 { is_slant_of(sine / (1.0 + cosine), cosine) }
-  claim if cosine < 0.0 and sine >= 1e-19 { is_slant_of((1.0 - cosine) / sine, cosine) }
+  claim if cosine < 0.0 and sine >= 1e-15 { is_slant_of((1.0 - cosine) / sine, cosine) }
 }
 
 // Testing the slant against the limit is the same as testing the cosine.

@@ -125,7 +125,7 @@ fn segments_between(points: [Point]) -> List<Segment> {
 }
 
 // Returns none only for a zero offset. The offset is scaled before it's squared, since the square
-// of a tiny one would round to 0. That also gives exactly opposite directions to a reversal.
+// of a tiny one would round to 0.
 fn direction_and_length(offset: Vec2<F64>) -> (Vec2<F64>, F64)? {
   proved require offset.x.abs() <= 2.001e19 and offset.y.abs() <= 2.001e19
   claim if result is some((direction, length)) {
