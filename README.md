@@ -64,7 +64,7 @@ A million points take 0.1 to 0.2 s, and give 6 to 10 million vertices of 40 byte
 - A line that moves has one segment for each move from a point to the next, in order, with those points' positions and widths. A segment's direction and length lead from one point to the other, to within 1e-14 of its length plus 1e-30.
 - No corner has a spike. In the finished mesh, the two outer edges either end square, within their own half widths of the point, or share a tip that's within the limit times half the width. The inner edges end square too, or are cut back by no more than half of either segment. Distances are measured from the vertices' own coordinates. For rounding, they're allowed a billionth of the distance, 1e-15 of the point's coordinates, and 1e-30.
 - With miter joins, a corner that exceeds the limit, or where the width jumps, is beveled: both edges end square, and one triangle joins them. Any other turn has one tip and no more triangles. A turn whose cosine is within 1e-13 of the sharpest allowed may get either, though never a spike. With a limit in the millions, that takes in every corner that exceeds it.
-- A number that's out of range is refused, and the `Problem` names the first one. A good line of up to 65,000 points is never refused. That longer ones are accepted is only tested.
+- A number that's out of range is refused, and the `Problem` names the first one. A good line is never refused if it has up to 195 million points with the default `round_steps`, or 65,000 with any.
 
 The proofs about corners stop at how far a vertex may be from its point, and which vertices are joined. They place a square end or a trim by the code's own formula, and don't say that a tip or a trim is where the edges really cross. They say nothing of the shape of a round join, a cap or a dot.
 

@@ -21,6 +21,7 @@ fn corner_between(incoming: Segment, outgoing: Segment, style: Style) -> Corner 
   claim result.outside == outside_of(incoming.end, outgoing.start)
   claim result.has_room_in(incoming, outgoing)
   claim result.has_no_spike(incoming.end.radius, style.miter_limit)
+  claim result.joint.steps() <= style.round_steps
 
   (before, after) = (incoming.end, outgoing.start)
 
@@ -115,6 +116,8 @@ fn is_within_limit(slant: F64, miter_limit: F64) -> Bool {
 
 // Uses the fewest steps that are no coarser than those of half a circle.
 fn arc_between(before: Section, after: Section, round_steps: u16) -> Arc {
+  claim result.steps <= max(round_steps, 1)
+
   sine = before.direction.cross(after.direction).abs()
   angle = sine.atan2(before.direction.dot(after.direction))
 
@@ -173,6 +176,14 @@ fn Joint.steps(self) -> u16 {
 }
 
 spec fn joint_steps(corners: [Corner]) -> Int { corners.sum(corner => Int(corner.joint.steps())) }
+
+proof fn joint_steps_are_limited(corners: [Corner], most: u16) {
+  require every corner in corners { corner.joint.steps() <= most }
+  decreases corners.size
+  claim joint_steps(corners) <= corners.size * Int(most)
+
+  if not corners.is_empty() { joint_steps_are_limited(corners[..corners.size - 1], most) }
+}
 
 // Fills the outside of a corner with a fan around its center. `end` is the row that ends the
 // segment before it, which the fan belongs to.

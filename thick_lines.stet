@@ -84,9 +84,11 @@ pub type Ribbon {
 
 // Checks a line, and decides each of its corners.
 pub fn Ribbon.new(points: [Point], style: Style = Style {}) -> Ribbon fails Problem {
-  // Bad input is always refused. A good line this short has few enough vertices in any style.
+  // Bad input is always refused. A good line never is, if there's room for a body and half a circle
+  // at each point, and for one more.
   spec is_valid = style.is_valid() and every point in points { point.is_valid() }
   claim if not is_valid { fails }
+  claim if is_valid and (points.size + 1) * (Int(style.round_steps) + 6) <= 1 << 32 { succeeds }
   claim if is_valid and points.size <= 65_000 { succeeds }
   claim if succeeds { identical(result.style, style) }
   claim if fails problem { problem.is_first_in(points, style) }
@@ -116,6 +118,7 @@ pub fn Ribbon.new(points: [Point], style: Style = Style {}) -> Ribbon fails Prob
     corner_between(segments[i], segments[i + 1], style)
   })
 
+  proof joint_steps_are_limited(corners, style.round_steps)
   steps = corners.sum(corner => Int(corner.joint.steps()))
   var vertex_count = body_vertices * segments.size + steps
   var triangle_count = body_triangles * segments.size + steps
