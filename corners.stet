@@ -17,7 +17,7 @@ type Corner { outside: Side, joint: Joint, trim: F64? = none }
 
 fn corner_between(incoming: Segment, outgoing: Segment, style: Style) -> Corner {
   proved require style.is_valid()
-  claim result.follows_miter_rule(incoming.end, outgoing.start, style)
+  claim result.follows_style(incoming.end, outgoing.start, style)
   claim result.outside == outside_of(incoming.end, outgoing.start)
   claim result.has_room_in(incoming, outgoing)
   claim result.has_no_spike(incoming.end.radius, style.miter_limit)
@@ -59,11 +59,11 @@ fn is_reversal(before: Section, after: Section) -> Bool {
     and before.direction.cross(after.direction).abs() < 1e-15
 }
 
-// Within rounding of the limit, either joint will do.
-spec fn Corner.follows_miter_rule(self, before: Section, after: Section, style: Style) -> Bool {
-  if style.join is not :miter { return @joint is not :miter(_) }
+// Within rounding of the miter limit, either joint will do.
+spec fn Corner.follows_style(self, before: Section, after: Section, style: Style) -> Bool {
   if before.direction == after.direction { return @joint is :straight }
-  if before.radius != after.radius { return @joint is :bevel }
+  if style.join is :round { return @joint is :round(_) }
+  if style.join is :bevel or before.radius != after.radius { return @joint is :bevel }
   match @joint {
     :miter(_) => not exceeds_limit(before, after, style.miter_limit)
     :bevel => not is_under_limit(before, after, style.miter_limit)

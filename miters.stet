@@ -15,31 +15,28 @@ spec fn Ribbon.is_corner_drawn(self, i: Int, vertices: [Vertex], faces: [Face]) 
   (center, next) = (@vertices_before(i) + 4, @vertices_before(i + 1))
   (end, start) = (outside.index_from(center), outside.index_from(next + 1))
 
-  has_no_spike = vertices[end].is_within(limit * before.radius, before.center)
-    and (vertices[start].is_with(vertices[end]) or vertices[start].is_square_to(after, outside))
+  ends_square =
+    vertices[end].is_square_to(before, outside) and vertices[start].is_square_to(after, outside)
 
-  // Both edges end square, and one triangle goes straight across from one to the other.
-  is_beveled = vertices[end].is_square_to(before, outside)
-    and vertices[start].is_square_to(after, outside)
+  // One triangle goes straight across from one edge to the other.
+  is_beveled = ends_square
     and @faces_after_body(i) == 1
     and faces[@triangles_before(i + 1) - 1] == fan_face(outside, center, end, next - 1)
     and vertices[next - 1].is_with(vertices[start])
 
-  // Both edges end at one tip, and nothing else is added.
-  is_mitered = vertices[end].is_with(vertices[start]) and @faces_after_body(i) == 0
+  // Both edges end at one tip that's within the limit, and nothing else is added.
+  is_mitered = vertices[end].is_with(vertices[start])
+    and vertices[end].is_within(limit * before.radius, before.center)
+    and @faces_after_body(i) == 0
 
-  has_no_spike
-    and if @style.join is :miter and before.direction != after.direction {
-      if exceeds_limit(before, after, limit) or before.radius != after.radius {
-        is_beveled
-      } else if is_under_limit(before, after, limit) {
-        is_mitered
-      } else {
-        is_beveled or is_mitered
-      }
-    } else {
-      true
-    }
+  if before.direction == after.direction { return ends_square and @faces_after_body(i) == 0 }
+  match @style.join {
+    :round => ends_square and @faces_after_body(i) >= 1
+    :bevel => is_beveled
+    :miter if exceeds_limit(before, after, limit) or before.radius != after.radius => is_beveled
+    :miter if is_under_limit(before, after, limit) => is_mitered
+    :miter => is_beveled or is_mitered
+  }
 }
 
 // The inside of a corner has no spike either. Its edges end square, or are both cut back to one
@@ -152,22 +149,21 @@ proof fn inside_is_drawn(ribbon: Ribbon, i: Int) {
   side: Side = if corner.outside is :left { :right } else { :left }
   prove identical(vertices[side.index_from(center)], corner.row_before(before).on(side))
   prove identical(vertices[side.index_from(next + 1)], corner.row_after(before, after).on(side))
-  square_end_is_within(before, side, 1.0)
-  square_end_is_within(after, side, 1.0)
+  square_end_is_within(before, side)
+  square_end_is_within(after, side)
 }
 
 proof fn outer_vertices_are_limited(corner: Corner, before: Section, after: Section, style: Style) {
   require style.is_valid()
-  require corner.follows_miter_rule(before, after, style),
+  require corner.follows_style(before, after, style),
     corner.has_no_spike(before.radius, style.miter_limit)
 
   spec side = corner.outside
   spec limit = style.miter_limit
   spec end = corner.row_before(before).on(side)
   spec start = corner.row_after(before, after).on(side)
-  claim end.is_within(limit * before.radius, before.center)
   claim if corner.joint is :miter(_) {
-    end.is_with(start)
+    end.is_with(start) and end.is_within(limit * before.radius, before.center)
   } else {
     end.is_square_to(before, side) and start.is_square_to(after, side)
   }
@@ -175,24 +171,15 @@ proof fn outer_vertices_are_limited(corner: Corner, before: Section, after: Sect
   if corner.joint is :miter(reach) {
     edge_vertex_is_within(before, side, reach, limit * before.radius)
   } else {
-    square_end_is_within(before, side, limit)
-    square_end_is_within(after, side, limit)
+    square_end_is_within(before, side)
+    square_end_is_within(after, side)
   }
 }
 
-proof fn square_end_is_within(section: Section, side: Side, limit: F64) {
-  require 1.0 <= limit <= 1e19
-
-  spec vertex = section.edge_vertex(side, 0.0)
-  claim vertex.is_within(section.radius, section.center)
-  claim vertex.is_within(limit * section.radius, section.center)
+proof fn square_end_is_within(section: Section, side: Side) {
+  claim section.edge_vertex(side, 0.0).is_within(section.radius, section.center)
 
   // A square end is one radius across from its point, and no distance ahead.
   radius_is_short(section.radius, section.radius)
   edge_vertex_is_within(section, side, 0.0, section.radius)
-
-  radius_is_short(section.radius, limit * section.radius)
-
-  // The same offset is within the limit, which is at least 1.
-  edge_vertex_is_within(section, side, 0.0, limit * section.radius)
 }

@@ -69,7 +69,7 @@ pub type Ribbon {
   claim @style.is_valid()
   claim @corners.size == max(@segments.size - 1, 0)
   claim every i, corner in @corners {
-    corner.follows_miter_rule(@segments[i].end, @segments[i + 1].start, @style)
+    corner.follows_style(@segments[i].end, @segments[i + 1].start, @style)
       and corner.outside == outside_of(@segments[i].end, @segments[i + 1].start)
       and corner.has_room_in(@segments[i], @segments[i + 1])
       and corner.has_no_spike(@segments[i].end.radius, @style.miter_limit)
