@@ -122,6 +122,8 @@ proof fn corner_is_drawn(ribbon: Ribbon, i: Int) {
     (ribbon.corners[i], ribbon.segments[i].end, ribbon.segments[i + 1].start)
   (center, next) = (ribbon.vertices_before(i) + 4, ribbon.vertices_before(i + 1))
   side = corner.outside
+
+  // The two outer vertices are the ones that the corner's rows were built with.
   prove identical(vertices[side.index_from(center)], corner.row_before(before).on(side))
   prove identical(vertices[side.index_from(next + 1)], corner.row_after(before, after).on(side))
   prove ribbon.faces_after_body(i) == corner.joint.steps()
