@@ -1,24 +1,29 @@
 # Notes
 
 ## Open questions about the spec
-- **Where do a corner's edges meet when the width changes along a segment?** Tapered edges that are simply extended may never meet. So the miter's tip, and the place where the inner edges cross, are both put where they would be if both segments had the corner's width, and the edges run straight to them. Whether a corner is beveled then depends on its angle alone. The cost is that an edge reaches the corner's width past the point on a miter's outside, and before it on a trimmed inside. So beside a sharp corner or a steep taper, the line is narrower or wider than a plain trapezoid would be, though each edge keeps between the widths of its two ends. With widths of 2, 10 and 2 on segments 10 long, a miter's outer edge passes the middle point at 3.7 instead of 5 if the turn is 90 degrees, and at 2.4 if it's 150. The alternative is to extend the true edges, and to bevel where they meet too far away or never. That keeps the width, but the taper would then help decide what is beveled, as the second of those would be.
-- **What does a repeated point with two widths mean?** It's taken as a jump in width: each segment keeps the widths of its own two points. So a width that belongs to no segment isn't drawn, as when a pen presses harder without moving at the end of a stroke. The alternative is to use the greatest, as a dot does.
-- **Should a point that's almost a repeat be skipped too?** Only an exact repeat is. So a step of 1e-15 is a segment with joins of its own, and if it's the last, the cap faces its way. Skipping it would need a tolerance from the caller.
-- **Should a line that ends where it began be joined into a ring?** The spec has only chains, so it gets two caps.
-- **How large may a number be?** The spec gives no limit, but without one a coordinate could overflow. Coordinates, widths and the miter limit are refused beyond 1e19, which keeps a mesh finite even after it's converted to 32-bit floats.
+- **Should the pattern be a field of `Style`?** The ticket speaks of it as part of the style, but also says that no caller's code has to change. Its refusals would be new cases of `Problem`, and a caller's `match` on all of those would stop compiling. So a pattern is passed to `Ribbon.dashed`, and is refused with a `PatternProblem`.
 
 ## Rules that must always hold
 1. A corner whose miter exceeds the limit is beveled, so my line never has a spike.
 2. No number in my mesh is infinite or undefined, even if points repeat or the line doubles back.
 3. The counts that I'm quoted are exactly the sizes of the mesh, so my buffers fit.
 4. Every triangle refers to vertices that exist.
-5. The mesh covers my line at its width, with no gaps and nothing extra. A taper beside a corner is the exception, as the first question says.
+5. The mesh covers my line, or each of its dashes, at its width, with no gaps and nothing extra. A taper beside a corner is the exception, as the first of the other rules says.
 6. Every vertex tells me its true segment, and its true distance along and across the line.
+7. Caps aside, every stretch that my pattern makes a dash is drawn exactly once, and no stretch in a gap is drawn, with no drift on a long line.
+8. An open, solid line pays nothing for rings and dashes: its mesh, its speed and the code that asks for it are the same.
 
 ## Other rules
+- A tapered corner's tip and trim are put where they would be if both segments had the corner's width, so whether it's beveled depends on its angle alone. With widths of 2, 10 and 2 on segments 10 long, a miter's outer edge passes the middle point at 3.7 instead of 5 if the turn is 90 degrees, and at 2.4 if it's 150.
+- Each segment keeps the widths of its own two points, so a repeated point's width isn't drawn if it belongs to no segment.
+- Only an exact repeat is skipped, even where a ring closes. So a step of 1e-15 is a segment with joins of its own, and if it's the last, the cap faces its way.
+- A line that ends where it began has two caps, unless its style is closed.
 - A corner that goes exactly straight on adds no triangles, in any style, unless rounding gives its segments slightly different directions. It's then a very slight turn. If the width jumps on a straight run, the two segments share only their center, so their ends line up only to within rounding.
 - A round join uses the fewest steps that are no coarser than `round_steps` makes half a circle, to within a billionth of a step. If the width jumps there, its rim blends from one width to the other.
 - The inside of a corner isn't trimmed where the width jumps.
 - A turn within 1e-15 radians of a complete reversal is taken as one, since rounding hides the difference. It exceeds any miter limit. It counts as a left turn, so its join has a negative `across`.
-- A dot faces along the x axis, and its `segment` is 0, even if it has only one point. With two butt caps, or no points, the mesh is empty.
+- The dot of a line that never moves faces along the x axis, and its `segment` is 0, even if it has only one point. With two butt caps, or no points, the mesh is empty.
 - The style is checked before the points, including fields that it doesn't use. The miter limit comes before the round steps. A `Problem` names the first bad point, and its position before its width.
+- A dot with a gap of 0 between it and a dash, or another dot, is part of that dash or dot. A pattern whose gaps are all 0 is solid.
+- A pattern is laid out by `along`, so it's as precise as `along` is: about 16 digits. A dash or a gap that's too short to show there still counts, with its vertices and caps.
+- An offset is taken exactly, however large it is. The lengths are the floats that were given, so 0.1 and 0.2 don't repeat after exactly 0.3.
