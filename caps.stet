@@ -8,6 +8,8 @@ table End | outward: F64 {
   finish  | 1.0
 }
 
+fn Style.has_cap(self) -> Bool { @start_cap is not :butt or @end_cap is not :butt }
+
 // A cap is a fan from one edge of the line to the other. This counts the vertices between them.
 fn Style.cap_vertices(self, end: End) -> Int {
   match @cap_at(end) {

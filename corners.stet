@@ -15,12 +15,42 @@ type Corner { outside: Side, joint: Joint, trim: F64? = none }
   claim if @joint is :miter(reach) { 0.0 <= reach <= max_reach }
   claim if @trim is some(trim) { 0.0 <= trim <= max_reach }
 
+// Segments are numbered around a circle, so that the first follows the last.
+fn index_after(i: Size, count: Size) -> Size {
+  require i < count
+
+  if i + 1 < count { i + 1 } else { 0 }
+}
+
+fn index_before(i: Size, count: Size) -> Size {
+  require i < count
+
+  if i > 0 { i - 1 } else { count - 1 }
+}
+
+fn corner_after(segments: [Segment], i: Size, style: Style) -> Corner {
+  proved require i < segments.size and style.is_valid()
+
+  corner_between(segments[i], segments[index_after(i, segments.size)], style)
+}
+
+spec fn are_corners_of(corners: [Corner?], segments: [Segment], style: Style) -> Bool {
+  corners.size == segments.size and every i in 0..corners.size {
+    next = if i + 1 == segments.size { 0 } else { i + 1 }
+    if corners[i] is some(corner) { corner.suits(segments[i], segments[next], style) } else { true }
+  }
+}
+
+spec fn Corner.suits(self, incoming: Segment, outgoing: Segment, style: Style) -> Bool {
+  @follows_style(incoming.end, outgoing.start, style)
+    and @outside == outside_of(incoming.end, outgoing.start)
+    and @has_room_in(incoming, outgoing)
+    and @has_no_spike(incoming.end.radius, style.miter_limit)
+}
+
 fn corner_between(incoming: Segment, outgoing: Segment, style: Style) -> Corner {
   proved require style.is_valid()
-  claim result.follows_style(incoming.end, outgoing.start, style)
-  claim result.outside == outside_of(incoming.end, outgoing.start)
-  claim result.has_room_in(incoming, outgoing)
-  claim result.has_no_spike(incoming.end.radius, style.miter_limit)
+  claim result.suits(incoming, outgoing, style)
   claim result.joint.steps() <= style.round_steps
 
   (before, after) = (incoming.end, outgoing.start)
@@ -175,16 +205,6 @@ fn Joint.steps(self) -> u16 {
   }
 }
 
-spec fn joint_steps(corners: [Corner]) -> Int { corners.sum(corner => Int(corner.joint.steps())) }
-
-proof fn joint_steps_are_limited(corners: [Corner], most: u16) {
-  require every corner in corners { corner.joint.steps() <= most }
-  decreases corners.size
-  claim joint_steps(corners) <= corners.size * Int(most)
-
-  if not corners.is_empty() { joint_steps_are_limited(corners[..corners.size - 1], most) }
-}
-
 // Fills the outside of a corner with a fan around its center. `end` is the row that ends the
 // segment before it, which the fan belongs to.
 fn Mesh.add_joint(edit self, corner: Corner, before: Section, after: Section, end: Row<u32>) {
@@ -214,7 +234,7 @@ fn Mesh.add_joint(edit self, corner: Corner, before: Section, after: Section, en
     }
   }
 
-  last = Vertex { ..after.edge_vertex(side, 0.0), segment: before.segment }
+  last = Vertex { ..after.edge_vertex(side, 0.0), segment: before.segment, along: before.along }
   @add_fan_triangle(side, end.center, from, @add_vertex(last))
 }
 

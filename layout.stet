@@ -33,9 +33,9 @@ spec fn Ribbon.vertices_at(self, i: Int) -> [Vertex] {
   require 0 <= i < @segments.size
 
   segment = @segments[i]
-  head = if i == 0 { @style.cap_rim(:start, segment.start) } else { [] }
-  tail = if i < @corners.size {
-    @corners[i].rim(segment.end, @segments[i + 1].start)
+  head = if @corner_before(i) is none { @style.cap_rim(:start, segment.start) } else { [] }
+  tail = if @corners[i] is some(corner) {
+    corner.rim(segment.end, @segments[@next(i)].start)
   } else {
     @style.cap_rim(:finish, segment.end)
   }
@@ -47,10 +47,10 @@ spec fn Ribbon.faces_at(self, i: Int, first: Int) -> [Face] {
   require 0 <= i < @segments.size
 
   (start, end, next) = (first + 1, first + 4, first + body_vertices)
-  head = if i == 0 { @style.cap_faces(:start, start, next) } else { [] }
-  last = next + if i == 0 { @style.cap_vertices(:start) } else { 0 }
-  tail = if i < @corners.size {
-    @corners[i].faces(end, last)
+  head = if @corner_before(i) is none { @style.cap_faces(:start, start, next) } else { [] }
+  last = next + @head_vertices(i)
+  tail = if @corners[i] is some(corner) {
+    corner.faces(end, last)
   } else {
     @style.cap_faces(:finish, end, last)
   }
@@ -106,7 +106,7 @@ spec fn Style.cap_faces(self, end: End, center: Int, first: Int) -> [Face] {
 }
 
 spec fn Corner.rim(self, before: Section, after: Section) -> [Vertex] {
-  last = Vertex { ..after.edge_vertex(@outside, 0.0), segment: before.segment }
+  last = Vertex { ..after.edge_vertex(@outside, 0.0), segment: before.segment, along: before.along }
   match @joint {
     :straight | :miter(_) => []
     :bevel => [last]

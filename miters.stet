@@ -8,12 +8,13 @@ spec fn Ribbon.is_corner_drawn(self, i: Int, vertices: [Vertex], faces: [Face]) 
   require 0 <= i < @corners.size
 
   if vertices.size != @vertex_count or faces.size != @triangle_count { return false }
-  (before, after, limit) = (@segments[i].end, @segments[i + 1].start, @style.miter_limit)
+  if @corners[i] is none { return true }
+  (before, after, limit) = (@segments[i].end, @segments[@next(i)].start, @style.miter_limit)
   outside = outside_of(before, after)
 
   // `end` and `start` are the indexes of the two segments' outer vertices at this corner.
   (center, next) = (@vertices_before(i) + 4, @vertices_before(i + 1))
-  (end, start) = (outside.index_from(center), outside.index_from(next + 1))
+  (end, start) = (outside.index_from(center), outside.index_from(@vertices_before(@next(i)) + 1))
 
   ends_square =
     vertices[end].is_square_to(before, outside) and vertices[start].is_square_to(after, outside)
@@ -45,11 +46,12 @@ spec fn Ribbon.is_inside_drawn(self, i: Int, vertices: [Vertex]) -> Bool {
   require 0 <= i < @corners.size
 
   if vertices.size != @vertex_count { return false }
-  (incoming, outgoing) = (@segments[i], @segments[i + 1])
+  corner = @corners[i] else return true
+  (incoming, outgoing) = (@segments[i], @segments[@next(i)])
   inside: Side = if outside_of(incoming.end, outgoing.start) is :left { :right } else { :left }
   end = vertices[inside.index_from(@vertices_before(i) + 4)]
-  start = vertices[inside.index_from(@vertices_before(i + 1) + 1)]
-  match @corners[i].trim {
+  start = vertices[inside.index_from(@vertices_before(@next(i)) + 1)]
+  match corner.trim {
     none => end.is_square_to(incoming.end, inside) and start.is_square_to(outgoing.start, inside)
     some(trim) => 0.0 <= trim <= min(incoming.length, outgoing.length) / 2.0
       and end.is_with(incoming.end.edge_vertex(inside, -trim))
@@ -59,8 +61,7 @@ spec fn Ribbon.is_inside_drawn(self, i: Int, vertices: [Vertex]) -> Bool {
 
 // The number of triangles that segment i has besides its body and a start cap.
 spec fn Ribbon.faces_after_body(self, i: Int) -> Int {
-  cap = if i == 0 { @style.cap_triangles(:start) } else { 0 }
-  @triangles_before(i + 1) - @triangles_before(i) - body_triangles - cap
+  @triangles_before(i + 1) - @triangles_before(i) - body_triangles - @head_triangles(i)
 }
 
 spec fn outside_of(before: Section, after: Section) -> Side {
@@ -117,15 +118,15 @@ proof fn corner_is_drawn(ribbon: Ribbon, i: Int) {
   claim ribbon.is_corner_drawn(i, vertices, faces)
 
   segment_is_in_place(ribbon, i, count)
-  segment_is_in_place(ribbon, i + 1, count)
-  (corner, before, after) =
-    (ribbon.corners[i], ribbon.segments[i].end, ribbon.segments[i + 1].start)
-  (center, next) = (ribbon.vertices_before(i) + 4, ribbon.vertices_before(i + 1))
-  side = corner.outside
+  segment_is_in_place(ribbon, ribbon.next(i), count)
+  corner = ribbon.corners[i] else return
+  (before, after) = (ribbon.segments[i].end, ribbon.segments[ribbon.next(i)].start)
+  (center, start) = (ribbon.vertices_before(i) + 4, ribbon.vertices_before(ribbon.next(i)) + 1)
+  (side, next) = (corner.outside, ribbon.vertices_before(i + 1))
 
   // The two outer vertices are the ones that the corner's rows were built with.
   prove identical(vertices[side.index_from(center)], corner.row_before(before).on(side))
-  prove identical(vertices[side.index_from(next + 1)], corner.row_after(before, after).on(side))
+  prove identical(vertices[side.index_from(start)], corner.row_after(before, after).on(side))
   prove ribbon.faces_after_body(i) == corner.joint.steps()
   prove if corner.joint is :bevel {
     vertices[next - 1].is_with(after.edge_vertex(side, 0.0))
@@ -144,13 +145,13 @@ proof fn inside_is_drawn(ribbon: Ribbon, i: Int) {
   claim ribbon.is_inside_drawn(i, vertices)
 
   segment_is_in_place(ribbon, i, count)
-  segment_is_in_place(ribbon, i + 1, count)
-  (corner, before, after) =
-    (ribbon.corners[i], ribbon.segments[i].end, ribbon.segments[i + 1].start)
-  (center, next) = (ribbon.vertices_before(i) + 4, ribbon.vertices_before(i + 1))
+  segment_is_in_place(ribbon, ribbon.next(i), count)
+  corner = ribbon.corners[i] else return
+  (before, after) = (ribbon.segments[i].end, ribbon.segments[ribbon.next(i)].start)
+  (center, start) = (ribbon.vertices_before(i) + 4, ribbon.vertices_before(ribbon.next(i)) + 1)
   side: Side = if corner.outside is :left { :right } else { :left }
   prove identical(vertices[side.index_from(center)], corner.row_before(before).on(side))
-  prove identical(vertices[side.index_from(next + 1)], corner.row_after(before, after).on(side))
+  prove identical(vertices[side.index_from(start)], corner.row_after(before, after).on(side))
   square_end_is_within(before, side)
   square_end_is_within(after, side)
 }

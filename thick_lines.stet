@@ -36,6 +36,8 @@ pub data Style {
   miter_limit: F64 = 4.0,
   // The number of triangles in half a circle, which is at least 2.
   round_steps: u16 = 16,
+  // A closed line runs on to its first point, and has a corner there in place of its caps.
+  is_closed: Bool = false,
 }
 
 // The number in a case is the index of the first point that's at fault.
@@ -62,25 +64,16 @@ Problem is Shown {
 pub type Ribbon {
   style: Style,
   segments: List<Segment>,
-  corners: List<Corner>,  // Corner i is at the end of segment i.
+  // Corner i joins segment i to the next, and the last joins it to the first. Where there's none,
+  // the one has an end cap and the other a start cap.
+  corners: List<Corner?>,
   pub readonly vertex_count: Size,
   pub readonly triangle_count: Size,
 }
   claim @style.is_valid()
-  claim @corners.size == max(@segments.size - 1, 0)
-  claim every i, corner in @corners {
-    corner.follows_style(@segments[i].end, @segments[i + 1].start, @style)
-      and corner.outside == outside_of(@segments[i].end, @segments[i + 1].start)
-      and corner.has_room_in(@segments[i], @segments[i + 1])
-      and corner.has_no_spike(@segments[i].end.radius, @style.miter_limit)
-  }
-
+  claim are_corners_of(@corners, @segments, @style)
   claim @vertex_count <= max_vertices
-  claim if @segments.is_empty() {
-    @vertex_count == 0 and @triangle_count == 0
-  } else {
-    @has_true_counts()
-  }
+  claim @has_true_counts()
 
 // Checks a line, and decides each of its corners.
 pub fn Ribbon.new(points: [Point], style: Style = Style {}) -> Ribbon fails Problem {
@@ -93,42 +86,88 @@ pub fn Ribbon.new(points: [Point], style: Style = Style {}) -> Ribbon fails Prob
   claim if succeeds { identical(result.style, style) }
   claim if fails problem { problem.is_first_in(points, style) }
 
-  // The ribbon follows the points. If they never move, it has no corners.
-  spec moves = not moves_before(points.size - 1, points).is_empty()
+  // The ribbon follows the points, and is joined everywhere but at the end of an open line. If they
+  // never move, it has no corners.
+  spec path = path_of(points, style)
+  spec moves = not moves_before(path.size - 1, path).is_empty()
   claim if succeeds {
-    if moves { are_segments_of(result.segments, points) } else { result.corners.is_empty() }
+    if moves { are_segments_of(result.segments, path) } else { result.segments.size <= 1 }
   }
 
-  if not style.has_valid_miter_limit() { fail :bad_miter_limit }
-  if style.round_steps < 2 { fail :bad_round_steps }
+  claim if succeeds {
+    every i, corner in result.corners {
+      (corner is not none) == (i + 1 < result.corners.size or (style.is_closed and moves))
+    }
+  }
+
+  style.check()
+  var segments = checked_segments(points, style)
+  is_ring = style.is_closed and not segments.is_empty()
+  if segments.is_empty()
+      and style.has_cap()
+      and points.max_by(point => point.width) is some(widest) {
+    segments.push(widest.empty_segment())
+  }
+
+  corners = List<Corner?>.filled_by(segments.size, i => {
+    if is_ring or i + 1 < segments.size { corner_after(segments, i, style) } else { none }
+  })
+
+  Ribbon.counted(style, segments, corners)
+}
+
+fn Style.check(self) fails Problem {
+  if not @has_valid_miter_limit() { fail :bad_miter_limit }
+  if @round_steps < 2 { fail :bad_round_steps }
+}
+
+fn checked_segments(points: [Point], style: Style) -> List<Segment> fails Problem {
   for index, point in points {
     if not point.has_valid_position() { fail :bad_position(index) }
     if not point.has_valid_width() { fail :bad_width(index) }
   }
 
-  var segments = segments_between(points)
-  has_cap = style.start_cap is not :butt or style.end_cap is not :butt
-  if segments.is_empty() and has_cap and points.max_by(point => point.width) is some(widest) {
-    segments.push(widest.empty_segment())
+  if style.is_closed {
+    segments_between(points + points.first_items(1))
+  } else {
+    segments_between(points)
   }
+}
+
+// A closed line has its first point again at the end.
+spec fn path_of(points: [Point], style: Style) -> [Point] {
+  if style.is_closed and not points.is_empty() { points + [points[0]] } else { points }
+}
+
+fn Ribbon.counted(style: Style, take segments: List<Segment>, take corners: List<Corner?>) -> Ribbon
+    fails Problem {
+  proved require style.is_valid() and are_corners_of(corners, segments, style)
 
   // Refusing this early also keeps the sums below from overflowing.
   if segments.size > max_vertices { fail :too_many_vertices }
-  corners = List.filled_by(max(segments.size - 1, 0), i => {
-    corner_between(segments[i], segments[i + 1], style)
-  })
-
-  proof joint_steps_are_limited(corners, style.round_steps)
-  steps = corners.sum(corner => Int(corner.joint.steps()))
-  var vertex_count = body_vertices * segments.size + steps
-  var triangle_count = body_triangles * segments.size + steps
-  if not segments.is_empty() {
-    vertex_count += style.cap_vertices(:start) + style.cap_vertices(:finish)
-    triangle_count += style.cap_triangles(:start) + style.cap_triangles(:finish)
+  var vertex_count = 0, triangle_count = 0
+  for corner in corners {
+    vertex_count += style.segment_vertices(corner)
+    triangle_count += style.segment_triangles(corner)
   }
 
   if vertex_count > max_vertices { fail :too_many_vertices }
   Ribbon { style, segments, corners, vertex_count, triangle_count }
+}
+
+// Counts a segment's body, and what comes between it and the next: a joint, or else two caps.
+fn Style.segment_vertices(self, corner: Corner?) -> Int {
+  body_vertices + match corner {
+    some(joined) => Int(joined.joint.steps())
+    none => @cap_vertices(:start) + @cap_vertices(:finish)
+  }
+}
+
+fn Style.segment_triangles(self, corner: Corner?) -> Int {
+  body_triangles + match corner {
+    some(joined) => Int(joined.joint.steps())
+    none => @cap_triangles(:start) + @cap_triangles(:finish)
+  }
 }
 
 // Builds the triangles, in a mesh of their own.
@@ -179,27 +218,39 @@ fn Mesh.add_ribbon(edit self, ribbon: Ribbon) {
     invariant @has_added(old self, ribbon.vertices_until(i), ribbon.faces_until(i, first))
 
     (start, end) = @add_body(ribbon.start_row(i), ribbon.end_row(i))
-    if i == 0 { @add_cap(:start, segment.start, start, ribbon.style) }
-    if ribbon.corners.get(i) is some(corner) {
-      @add_joint(corner, segment.end, ribbon.segments[i + 1].start, end)
+    if ribbon.corner_before(i) is none { @add_cap(:start, segment.start, start, ribbon.style) }
+    if ribbon.corners[i] is some(corner) {
+      @add_joint(
+        corner,
+        segment.end,
+        ribbon.segments[index_after(i, ribbon.segments.size)].start,
+        end,
+      )
     } else {
       @add_cap(:finish, segment.end, end, ribbon.style)
     }
   }
 }
 
+fn Ribbon.corner_before(self, i: Size) -> Corner? {
+  require i < @segments.size
+
+  @corners[index_before(i, @segments.size)]
+}
+
 fn Ribbon.start_row(self, i: Size) -> Row<Vertex> {
   require i < @segments.size
 
   start = @segments[i].start
-  if i == 0 { start.square_row() } else { @corners[i - 1].row_after(@segments[i - 1].end, start) }
+  corner = @corner_before(i) else return start.square_row()
+  corner.row_after(@segments[index_before(i, @segments.size)].end, start)
 }
 
 fn Ribbon.end_row(self, i: Size) -> Row<Vertex> {
   require i < @segments.size
 
   end = @segments[i].end
-  if @corners.get(i) is some(corner) { corner.row_before(end) } else { end.square_row() }
+  if @corners[i] is some(corner) { corner.row_before(end) } else { end.square_row() }
 }
 
 // Any comparison with NaN is false, so these refuse it too.
@@ -233,22 +284,45 @@ spec fn is_first_bad_point(points: [Point], style: Style, index: Int) -> Bool {
 }
 
 spec fn Ribbon.has_true_counts(self) -> Bool {
-  steps = joint_steps(@corners)
-  cap_vertices = @style.cap_vertices(:start) + @style.cap_vertices(:finish)
-  cap_triangles = @style.cap_triangles(:start) + @style.cap_triangles(:finish)
-  @vertex_count == body_vertices * @segments.size + steps + cap_vertices
-    and @triangle_count == body_triangles * @segments.size + steps + cap_triangles
+  @vertex_count == vertices_for(@corners, @style)
+    and @triangle_count == triangles_for(@corners, @style)
 }
 
-// What the first `done` segments add to a mesh, with their joints and caps.
+spec fn vertices_for(corners: [Corner?], style: Style) -> Int {
+  corners.sum(corner => style.segment_vertices(corner))
+}
+
+spec fn triangles_for(corners: [Corner?], style: Style) -> Int {
+  corners.sum(corner => style.segment_triangles(corner))
+}
+
+// What the first `done` segments add to a mesh, with their joints and caps. A start cap is counted
+// with the segment before it, but built with its own.
 spec fn Ribbon.vertices_before(self, done: Int) -> Int {
   if done >= @segments.size { return @vertex_count }
   if done <= 0 { return 0 }
-  @style.cap_vertices(:start) + body_vertices * done + joint_steps(@corners[..done])
+  @head_vertices(0) + vertices_for(@corners[..done], @style) - @head_vertices(done)
 }
 
 spec fn Ribbon.triangles_before(self, done: Int) -> Int {
   if done >= @segments.size { return @triangle_count }
   if done <= 0 { return 0 }
-  @style.cap_triangles(:start) + body_triangles * done + joint_steps(@corners[..done])
+  @head_triangles(0) + triangles_for(@corners[..done], @style) - @head_triangles(done)
+}
+
+// The size of segment i's start cap, if it has one.
+spec fn Ribbon.head_vertices(self, i: Int) -> Int {
+  require 0 <= i < @segments.size
+
+  if @corner_before(i) is none { @style.cap_vertices(:start) } else { 0 }
+}
+
+spec fn Ribbon.head_triangles(self, i: Int) -> Int {
+  require 0 <= i < @segments.size
+
+  if @corner_before(i) is none { @style.cap_triangles(:start) } else { 0 }
+}
+
+spec fn Ribbon.next(self, i: Int) -> Int {
+  if i + 1 == @segments.size { 0 } else { i + 1 }
 }

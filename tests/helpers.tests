@@ -1,10 +1,19 @@
 // Ways to write a line and to measure its mesh.
-import thick_lines { Mesh, Point, Triangle, Vertex }
+import thick_lines { Mesh, Point, Ribbon, Triangle, Vertex }
 
 pub fn point(x: F64, y: F64, width: F64) -> Point { Point { x, y, width } }
 
 // A line that's 2 wide, so that its edges are 1 from its center.
 pub fn line(positions: [(F64, F64)]) -> List<Point> { positions.map(((x, y)) => point(x, y, 2.0)) }
+
+pub fn square() -> List<Point> { line([(0.0, 0.0), (10.0, 0.0), (10.0, 10.0), (0.0, 10.0)]) }
+
+// The quoted counts, once they're seen to be those of the mesh.
+pub fn counts(ribbon: Ribbon) -> (Int, Int) {
+  mesh = ribbon.mesh()
+  expect (mesh.vertices.size, mesh.triangles.size) == (ribbon.vertex_count, ribbon.triangle_count)
+  (ribbon.vertex_count, ribbon.triangle_count)
+}
 
 // This is positive if a, b and (x, y) run counterclockwise.
 pub fn signed_area(a: Vertex, b: Vertex, x: F64, y: F64) -> F64 {

@@ -113,14 +113,19 @@ fn cap(shape: Cap, stretch: Stretch, ahead: F64, reach: F64, round_steps: u16) -
 }
 
 fn bends_of(all: [Stretch], style: Style) -> List<Bend> {
-  List.filled_by(max(all.size - 1, 0), i => bend_between(all[i], all[i + 1], style))
+  count = if style.is_closed { all.size } else { max(all.size - 1, 0) }
+  List.filled_by(count, i => bend_between(all[i], all[(i + 1) % all.size], style))
 }
 
 fn polygons_of(all: [Stretch], style: Style) -> List<Polygon> {
   (first, last) = (all[0], all[all.size - 1])
   bends = bends_of(all, style)
   var polygons = bends.map(join)
-  for i, stretch in all { polygons.push(body(stretch, bends.get(i - 1), bends.get(i))) }
+  for i, stretch in all {
+    polygons.push(body(stretch, bends.get((i - 1).floor_mod(all.size)), bends.get(i)))
+  }
+
+  if style.is_closed { return polygons }
   polygons.push(cap(style.start_cap, first, 0.0, -first.from.width / 2.0, style.round_steps))
   polygons.push(cap(style.end_cap, last, last.length, last.to.width / 2.0, style.round_steps))
   polygons
@@ -155,7 +160,7 @@ fn is_among(vertex: Vertex, others: [Vertex]) -> Bool {
 
 // The mesh has the model's vertices, and covers each place as many times as the model does.
 fn expect_model(points: [Point], style: Style) {
-  all = stretches(points)
+  all = stretches(if style.is_closed { points + [points[0]] } else { points })
   if all.is_empty() { return }
   mesh = Ribbon.new(points, style).mesh()
   polygons = polygons_of(all, style)
@@ -177,6 +182,10 @@ test "a line that tapers matches the model" (sketch: Sketch) {
 
 test "a line of one width matches the model" (sketch: Sketch) {
   expect_model(sketch.points().map(at => Point { ..at, width: 1.46 }), sketch.style())
+}
+
+test "a ring matches the model" (sketch: Sketch) {
+  expect_model(sketch.points(), Style { ..sketch.style(), is_closed: true })
 }
 
 test "every corner on a small grid matches the model, as it narrows, widens or jumps" {

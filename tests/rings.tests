@@ -1,0 +1,67 @@
+import math { pi }
+import thick_lines { Cap, Join, Ribbon, Style, Vertex }
+import ./helpers { area, counts, has_vertex_at, layers_at, line, outline, point, square }
+
+const closed = Style { is_closed: true }
+
+test "a square ring covers its border once, and runs from 0 to its perimeter" {
+  ribbon = Ribbon.new(square(), closed)
+  mesh = ribbon.mesh()
+  expect counts(ribbon) == (24, 16) and area(mesh) == 80.0
+  for column in -2..12 {
+    for row in -2..12 {
+      (x, y) = (F64(column) + 0.31, F64(row) + 0.57)
+      from_middle = max((x - 5.0).abs(), (y - 5.0).abs())
+      expect layers_at(mesh, x, y) == if 4.0 < from_middle < 6.0 { 1 } else { 0 }
+    }
+  }
+
+  centers = mesh.vertices.filter(vertex => vertex.segment == 3 and vertex.across == 0.0)
+  expect centers.map(vertex => vertex.along) == [30.0, 40.0]
+}
+
+test "neither caps nor the first point given again change a ring" {
+  points = square() + line([(0.0, 0.0)]).repeat(each(0, 1, 2))
+  style = Style { ..closed, start_cap: each(Cap.all), end_cap: each(Cap.all) }
+  (mesh, plain) = (Ribbon.new(points, style).mesh(), Ribbon.new(square(), closed).mesh())
+  expect mesh.vertices == plain.vertices and mesh.triangles == plain.triangles
+}
+
+test "the closing join belongs to the last segment" {
+  ribbon = Ribbon.new(square(), Style { ..closed, miter_limit: 1.4 })
+  expect counts(ribbon) == (28, 20) and area(ribbon.mesh()) == 78.0
+  (x, y) = each((-1.0, 0.0), (0.0, -1.0))
+  expect ribbon.mesh().vertices.has(Vertex { x, y, segment: 3, along: 40.0, across: -1.0 })
+}
+
+test "a ring of two points goes out and back" {
+  points = line([(0.0, 0.0), (10.0, 0.0)])
+  flat = Ribbon.new(points, closed)
+  expect counts(flat) == (14, 10)
+  expect flat.mesh().vertices.all(vertex => vertex.x == 0.0 or vertex.x == 10.0)
+
+  round = Ribbon.new(points, Style { ..closed, join: :round })
+  expect counts(round) == (44, 40)
+  expect has_vertex_at(round.mesh(), -1.0, 0.0) and has_vertex_at(round.mesh(), 11.0, 0.0)
+  expect area(round.mesh()).is_near(40.0 + 16.0 * (pi / 16.0).sin(), 1e-9)
+}
+
+test "a jump in width where a ring closes is beveled" {
+  ribbon = Ribbon.new(square() + [point(0.0, 0.0, 4.0)], closed)
+  expect counts(ribbon) == (25, 17)
+  expect has_vertex_at(ribbon.mesh(), -2.0, 0.0) and has_vertex_at(ribbon.mesh(), 0.0, -1.0)
+}
+
+test "a ring has no crack where it closes" {
+  points = line([(0.1, 0.7), (31.3, 2.9), (17.7, 23.1)])
+  mesh = Ribbon.new(points, Style { ..closed, join: each(Join.all) }).mesh()
+  expect outline(mesh).all(((a, b)) => a.across != 0.0 and b.across != 0.0)
+}
+
+test "a closed line that never moves is the same dot as an open one" {
+  points = [point(5.0, 7.0, 1.0), point(5.0, 7.0, 4.0)].first_items(each(0, 1, 2))
+  open = Style { start_cap: each(Cap.all), end_cap: each(Cap.all) }
+  ring = Ribbon.new(points, Style { ..open, is_closed: true }).mesh()
+  dot = Ribbon.new(points, open).mesh()
+  expect ring.vertices == dot.vertices and ring.triangles == dot.triangles
+}
