@@ -6,9 +6,9 @@ pub module
 
 must only panic explicitly
 
-part segments, corners, caps, meshes, layout, miters, rounding
+part segments, corners, caps, patterns, dashes, meshes, layout, miters, rounding
 
-import math { pi }
+import math { ExactSum, pi }
 import vectors { Vec2, vec2 }
 
 // The largest coordinate, width or miter limit. Within it, a mesh is finite even as the 32-bit

@@ -1,5 +1,5 @@
 // Ways to write a line and to measure its mesh.
-import thick_lines { Mesh, Point, Ribbon, Triangle, Vertex }
+import thick_lines { Cap, Mesh, Point, Ribbon, Style, Triangle, Vertex }
 
 pub fn point(x: F64, y: F64, width: F64) -> Point { Point { x, y, width } }
 
@@ -13,6 +13,19 @@ pub fn counts(ribbon: Ribbon) -> (Int, Int) {
   mesh = ribbon.mesh()
   expect (mesh.vertices.size, mesh.triangles.size) == (ribbon.vertex_count, ribbon.triangle_count)
   (ribbon.vertex_count, ribbon.triangle_count)
+}
+
+pub fn capped(cap: Cap) -> Style { Style { start_cap: cap, end_cap: cap } }
+
+pub fn is_same(a: Ribbon, b: Ribbon) -> Bool {
+  a.mesh().vertices == b.mesh().vertices and a.mesh().triangles == b.mesh().triangles
+}
+
+// The stretches of the center line that are drawn: each one's segment, and its two ends' `along`.
+// Only the ends of a body are exactly on the center line, so long as no width is 0.
+pub fn parts(ribbon: Ribbon) -> List<(Int, F64, F64)> {
+  centers = ribbon.mesh().vertices.filter(vertex => vertex.across == 0.0)
+  centers.chunks(2).map(ends => (Int(ends[0].segment), ends[0].along, ends[1].along))
 }
 
 // This is positive if a, b and (x, y) run counterclockwise.

@@ -1,6 +1,6 @@
 import math { pi }
 import thick_lines { Cap, Join, Ribbon, Style, Vertex }
-import ./helpers { area, counts, has_vertex_at, layers_at, line, outline, point, square }
+import ./helpers { area, counts, has_vertex_at, is_same, layers_at, line, outline, point, square }
 
 const closed = Style { is_closed: true }
 
@@ -23,8 +23,7 @@ test "a square ring covers its border once, and runs from 0 to its perimeter" {
 test "neither caps nor the first point given again change a ring" {
   points = square() + line([(0.0, 0.0)]).repeat(each(0, 1, 2))
   style = Style { ..closed, start_cap: each(Cap.all), end_cap: each(Cap.all) }
-  (mesh, plain) = (Ribbon.new(points, style).mesh(), Ribbon.new(square(), closed).mesh())
-  expect mesh.vertices == plain.vertices and mesh.triangles == plain.triangles
+  expect is_same(Ribbon.new(points, style), Ribbon.new(square(), closed))
 }
 
 test "the closing join belongs to the last segment" {
@@ -61,7 +60,5 @@ test "a ring has no crack where it closes" {
 test "a closed line that never moves is the same dot as an open one" {
   points = [point(5.0, 7.0, 1.0), point(5.0, 7.0, 4.0)].first_items(each(0, 1, 2))
   open = Style { start_cap: each(Cap.all), end_cap: each(Cap.all) }
-  ring = Ribbon.new(points, Style { ..open, is_closed: true }).mesh()
-  dot = Ribbon.new(points, open).mesh()
-  expect ring.vertices == dot.vertices and ring.triangles == dot.triangles
+  expect is_same(Ribbon.new(points, Style { ..open, is_closed: true }), Ribbon.new(points, open))
 }

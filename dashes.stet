@@ -1,0 +1,101 @@
+// Cuts a line into the parts of its segments that a pattern draws.
+
+part of thick_lines
+
+// Checks a line and a pattern, and decides each dash and each corner that's in one.
+pub fn Ribbon.dashed(points: [Point], pattern: Pattern, style: Style = Style {}) -> Ribbon
+    fails Problem | PatternProblem {
+  style.check()
+  pattern.check()
+  pairs = pattern.pairs()
+  if pairs.all(((_, gap)) => gap == 0.0) { return Ribbon.new(points, style) }
+  segments = checked_segments(points, style)
+  if segments.is_empty() { return Ribbon.new(points, style) }
+  dashes =
+    Dashes.of(pairs, pattern.offset, style.has_cap()) else return Ribbon.counted(style, [], [])
+
+  (parts, joins) = cut(segments, runs_on(segments, dashes), dashes)
+  corners = List<Corner?>.filled_by(parts.size, i => {
+    if joins[i] { corner_after(parts, i, style) } else { none }
+  })
+
+  Ribbon.counted(style, parts, corners)
+}
+
+// The dashes `first..end` have a part on one segment. If the last of them goes on around the
+// corner, the run is joined.
+type Run { first: Size, end: Size, is_joined: Bool } where first <= end <= max_vertices + 1
+
+fn runs_on(segments: [Segment], dashes: Dashes) -> List<Run> {
+  claim result.size == segments.size
+
+  var runs = List<Run>(), started: Size = 1, is_joined = dashes.first.end > 0.0
+  for i, segment in segments {
+    first = if is_joined { started - 1 } else { started }
+    started = dashes.count_before(segment.end.along, started)
+    is_joined = dashes.at(started - 1).end > segment.end.along
+    if i + 1 < segments.size {
+      runs.push(Run { first, end: started, is_joined })
+    } else {
+      // A dot on a corner is left for the later segment, but the line's end has none.
+      has_dot = dashes.at(started).is_dot_at(segment.end.along)
+      runs.push(Run { first, end: if has_dot { started + 1 } else { started }, is_joined: false })
+    }
+  }
+
+  runs
+}
+
+fn Dash.is_dot_at(self, along: F64) -> Bool { @is_dot and @start == along }
+
+// Returns the parts in order, and whether each is joined to the next.
+fn cut(segments: [Segment], runs: [Run], dashes: Dashes) -> (List<Segment>, List<Bool>) {
+  proved require runs.size == segments.size
+  claim result.0.size == result.1.size
+
+  var parts = List<Segment>(), joins = List<Bool>(), drawn = 0.0
+  for i, run in runs {
+    for index in run.first..run.end {
+      // Rounding could otherwise turn a tiny gap into an overlap.
+      dash = dashes.at(index)
+      piece = segments[i].part_between(max(dash.start, drawn), dash.end)
+      drawn = piece.end.along
+      parts.push(piece)
+      joins.push(run.is_joined and index + 1 == run.end)
+    }
+  }
+
+  (parts, joins)
+}
+
+// The part of a segment that's between two distances along the line, which may be past its ends.
+fn Segment.part_between(self, from: F64, to: F64) -> Segment {
+  // This also keeps the whole of a segment that's too short to change `along`.
+  if from < to and from <= @start.along and @end.along <= to { return self }
+  start = @section_at(from)
+  end = if to > from { @section_at(to) } else { start }
+  Segment { start, end, length: min(end.along - start.along, @length) }
+}
+
+fn Segment.section_at(self, along: F64) -> Section {
+  if along >= @end.along { return @end }
+  if not (along > @start.along) { return @start }
+  ahead = along - @start.along
+  center = @start.center + @start.direction * ahead
+  radius = @start.radius + (@end.radius - @start.radius) * (ahead / @length)
+  Section {
+    ..@start,
+    center: vec2(
+      kept_between(center.x, @start.center.x, @end.center.x),
+      kept_between(center.y, @start.center.y, @end.center.y),
+    ),
+    radius: kept_between(radius, @start.radius, @end.radius),
+    along,
+  }
+}
+
+// Rounding could put a cut just past the end of its segment, or give it a negative width.
+fn kept_between(value: F64, a: F64, b: F64) -> F64 {
+  (low, high) = if a < b { (a, b) } else { (b, a) }
+  if value > high { high } else if value > low { value } else { low }
+}
