@@ -14,7 +14,7 @@ pub fn Ribbon.dashed(points: [Point], pattern: Pattern, style: Style = Style {})
   dashes =
     Dashes.of(pairs, pattern.offset, style.has_cap()) else return Ribbon.counted(style, [], [])
 
-  (parts, joins) = cut(segments, runs_on(segments, dashes), dashes)
+  (parts, joins) = cut(segments, runs_on(segments, dashes, style.is_closed), dashes)
   corners = List<Corner?>.filled_by(parts.size, i => {
     if joins[i] { corner_after(parts, i, style) } else { none }
   })
@@ -26,7 +26,7 @@ pub fn Ribbon.dashed(points: [Point], pattern: Pattern, style: Style = Style {})
 // corner, the run is joined.
 type Run { first: Size, end: Size, is_joined: Bool } where first <= end <= max_vertices + 1
 
-fn runs_on(segments: [Segment], dashes: Dashes) -> List<Run> {
+fn runs_on(segments: [Segment], dashes: Dashes, is_closed: Bool) -> List<Run> {
   claim result.size == segments.size
 
   var runs = List<Run>(), started: Size = 1, is_joined = dashes.first.end > 0.0
@@ -34,16 +34,27 @@ fn runs_on(segments: [Segment], dashes: Dashes) -> List<Run> {
     first = if is_joined { started - 1 } else { started }
     started = dashes.count_before(segment.end.along, started)
     is_joined = dashes.at(started - 1).end > segment.end.along
-    if i + 1 < segments.size {
-      runs.push(Run { first, end: started, is_joined })
-    } else {
-      // A dot on a corner is left for the later segment, but the line's end has none.
-      has_dot = dashes.at(started).is_dot_at(segment.end.along)
-      runs.push(Run { first, end: if has_dot { started + 1 } else { started }, is_joined: false })
-    }
+    run = Run { first, end: started, is_joined }
+    runs.push(
+      if i + 1 < segments.size { run } else { run.ending_at(segment.end.along, dashes, is_closed) }
+    )
   }
 
   runs
+}
+
+// The last segment's run is joined only where a ring closes. It also takes a dot at its very end,
+// which any other would leave for the later segment.
+fn Run.ending_at(self, total: F64, dashes: Dashes, is_closed: Bool) -> Run {
+  proved require 1 <= @end <= max_vertices
+
+  opening = dashes.at(1)
+  leaves_start = dashes.first.end > 0.0 or (opening.start == 0.0 and not opening.is_dot)
+  reaches_end = @first < @end and dashes.at(@end - 1).end >= total
+  if is_closed and reaches_end and leaves_start { return Run { ..self, is_joined: true } }
+
+  has_dot = dashes.at(@end).is_dot_at(total) and not (is_closed and opening.is_dot_at(0.0))
+  Run { first: @first, end: if has_dot { @end + 1 } else { @end }, is_joined: false }
 }
 
 fn Dash.is_dot_at(self, along: F64) -> Bool { @is_dot and @start == along }

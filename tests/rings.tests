@@ -1,6 +1,8 @@
 import math { pi }
-import thick_lines { Cap, Join, Ribbon, Style, Vertex }
-import ./helpers { area, counts, has_vertex_at, is_same, layers_at, line, outline, point, square }
+import thick_lines { Cap, Join, Pattern, Ribbon, Style, Vertex }
+import ./helpers {
+  area, counts, has_vertex_at, is_same, layers_at, line, outline, parts, point, square,
+}
 
 const closed = Style { is_closed: true }
 
@@ -61,4 +63,33 @@ test "a closed line that never moves is the same dot as an open one" {
   points = [point(5.0, 7.0, 1.0), point(5.0, 7.0, 4.0)].first_items(each(0, 1, 2))
   open = Style { start_cap: each(Cap.all), end_cap: each(Cap.all) }
   expect is_same(Ribbon.new(points, Style { ..open, is_closed: true }), Ribbon.new(points, open))
+}
+
+const round_ring = Style { is_closed: true, start_cap: :round, end_cap: :round }
+
+test "a dash that reaches a ring's end is joined to one that leaves its start" {
+  ribbon = Ribbon.dashed(square(), Pattern { lengths: [6.0, 4.0], offset: 3.0 }, closed)
+  expect counts(ribbon) == (48, 32) and area(ribbon.mesh()) == 48.0
+  expect has_vertex_at(ribbon.mesh(), each(-1.0, 11.0), each(-1.0, 11.0))
+  expect parts(ribbon).has((3, 37.0, 40.0)) and parts(ribbon).has((0, 0.0, 3.0))
+}
+
+test "a ring that one dash covers is solid" {
+  ribbon =
+    Ribbon.dashed(square(), Pattern { lengths: [each(50.0, 40.0), 5.0] }, each(closed, round_ring))
+  expect is_same(ribbon, Ribbon.new(square(), closed))
+}
+
+test "of a dot at each end of a ring, only the first is drawn" {
+  ribbon = Ribbon.dashed(square(), Pattern { lengths: [0.0, 10.0] }, round_ring)
+  expect counts(ribbon) == (144, 144)
+  expect parts(ribbon) == [(0, 0.0, 0.0), (1, 10.0, 10.0), (2, 20.0, 20.0), (3, 30.0, 30.0)]
+}
+
+test "a dot isn't joined to a dash where a ring closes" {
+  first = Ribbon.dashed(square(), Pattern { lengths: [0.0, 35.0, 9.0, 1.0] }, round_ring)
+  expect parts(first) == [(0, 0.0, 0.0), (3, 35.0, 40.0)] and counts(first) == (72, 72)
+
+  last = Ribbon.dashed(square(), Pattern { lengths: [5.0, 35.0, 0.0, 1.0] }, round_ring)
+  expect parts(last) == [(0, 0.0, 5.0), (3, 40.0, 40.0)] and counts(last) == (72, 72)
 }
