@@ -1,6 +1,6 @@
 // Generated lines for the models. They're on a small grid, and have few widths, so repeats,
 // reversals and jumps in width are all common.
-import thick_lines { Cap, Join, Point, Style }
+import thick_lines { Cap, Join, Pattern, Point, Style }
 import ./helpers { point }
 
 pub type Coordinate = Int where 0 <= it <= 6
@@ -36,6 +36,16 @@ pub fn Sketch.points(self) -> List<Point> {
   }
 
   points
+}
+
+pub type Length = Int where 0 <= it <= 7
+
+// A pattern of only zeros is refused.
+pub type Lengths = List<Length> where it.size <= 6 and it.any(length => length > 0)
+pub data Dashing { lengths: Lengths, offset: i8 }
+
+pub fn Dashing.pattern(self) -> Pattern {
+  Pattern { lengths: @lengths.map(length => F64(length)), offset: F64(@offset) }
 }
 
 // A segment that has a length. `along` is the length of the line before it.
