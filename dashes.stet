@@ -14,7 +14,9 @@ pub fn Ribbon.dashed(points: [Point], pattern: Pattern, style: Style = Style {})
   dashes =
     Dashes.of(pairs, pattern.offset, style.has_cap()) else return Ribbon.counted(style, [], [])
 
-  (parts, joins) = cut(segments, runs_on(segments, dashes, style.is_closed), dashes)
+  runs = runs_on(segments, dashes, style.is_closed)
+  if not fits_in_mesh(segments, runs, style) { fail Problem.too_many_vertices }
+  (parts, joins) = cut(segments, runs, dashes)
   corners = List<Corner?>.filled_by(parts.size, i => {
     if joins[i] { corner_after(parts, i, style) } else { none }
   })
@@ -58,6 +60,25 @@ fn Run.ending_at(self, total: F64, dashes: Dashes, is_closed: Bool) -> Run {
 }
 
 fn Dash.is_dot_at(self, along: F64) -> Bool { @is_dot and @start == along }
+
+// Counts the vertices before any part is cut, since the parts of a fine pattern could fill memory.
+// The count is exact, because a joint doesn't depend on the lengths beside it.
+fn fits_in_mesh(segments: [Segment], runs: [Run], style: Style) -> Bool {
+  proved require runs.size == segments.size and style.is_valid()
+
+  capped = style.segment_vertices(none)
+  var count = 0
+  for i, run in runs {
+    count += (run.end - run.first) * capped
+    if run.is_joined {
+      count += style.segment_vertices(corner_after(segments, i, style)) - capped
+    }
+
+    if count > max_vertices { return false }
+  }
+
+  true
+}
 
 // Returns the parts in order, and whether each is joined to the next.
 fn cut(segments: [Segment], runs: [Run], dashes: Dashes) -> (List<Segment>, List<Bool>) {

@@ -83,11 +83,12 @@ fn repeat_before_line(lengths: [F64], period: F64, offset: F64) -> ExactSum {
   var along = ExactSum.new()
   along.add(-offset)
 
-  // Each pass finds about 16 digits of the number of repeats. A number that's too large for a float
-  // is taken a part at a time.
+  // Each pass finds about 16 digits of the number of repeats. If that number could overflow,
+  // they're taken in batches, whose size is a power of 2 so that nothing rounds.
   while not (-2.0 * period <= along.value() < 0.0) {
-    repeats = (along.value() / period).clamp(-1e300, 1e300).floor() + 1.0
-    for length in lengths { along.add_product(-repeats, length) }
+    batch = if along.value().abs() > 1e200 * period { (1.0).ldexp(600) } else { 1.0 }
+    batches = (along.value() / (batch * period)).floor() + 1.0
+    for length in lengths { along.add_product(-batches, batch * length) }
   }
 
   along

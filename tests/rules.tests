@@ -1,6 +1,6 @@
 // The rules in NOTES.md, tried on lines whose width changes.
-import thick_lines { Cap, Join, Point, Ribbon, Style, Vertex, max_magnitude }
-import ./helpers { has_clockwise_triangle, layers_at, outline, point, vertices_of }
+import thick_lines { Cap, Join, Pattern, Point, Ribbon, Style, Vertex, max_magnitude }
+import ./helpers { counts, has_clockwise_triangle, layers_at, outline, point, vertices_of }
 
 type Small = Int where 0 <= it <= 8
 type Steps = u16 where 2 <= it <= 9
@@ -114,15 +114,41 @@ test "no line with room for its trims has a crack, wherever it is" (
 
 const extremes = [0.0, 5e-324, 1e-200, 1e-19, 1.0, 1.0000000000000002, 1e10, 9.9e18, max_magnitude]
 
-test "extreme numbers give a finite mesh of the quoted size" (sketch: Sketch, limit: Small) {
-  points = sketch.points.map(((x, y, width)) => {
+fn extreme_points(sketch: Sketch) -> List<Point> {
+  sketch.points.map(((x, y, width)) => {
     point(extremes[x] * if y % 2 == 0 { 1.0 } else { -1.0 }, extremes[y], extremes[width])
   })
+}
 
-  ribbon = Ribbon.new(points, style_of(sketch, max(extremes[limit], 1.0)))
-  mesh = ribbon.mesh()
-  expect (mesh.vertices.size, mesh.triangles.size) == (ribbon.vertex_count, ribbon.triangle_count)
-  for vertex in mesh.vertices {
+fn expect_finite_and_counted(ribbon: Ribbon) {
+  _ = counts(ribbon)
+  for vertex in ribbon.mesh().vertices {
     expect [vertex.x, vertex.y, vertex.along, vertex.across].all(number => F32(number).is_finite())
   }
+}
+
+test "extreme numbers give a finite mesh of the quoted size" (
+  sketch: Sketch,
+  limit: Small,
+  is_closed: Bool,
+) {
+  style = Style { ..style_of(sketch, max(extremes[limit], 1.0)), is_closed }
+  expect_finite_and_counted(Ribbon.new(extreme_points(sketch), style))
+}
+
+test "extreme dashes give a finite mesh of the quoted size" (
+  sketch: Sketch,
+  limit: Small,
+  is_closed: Bool,
+  picks: List<Small>,
+  offset: (Small, Bool),
+) {
+  // One long length keeps the mesh small enough to build.
+  pattern = Pattern {
+    lengths: picks.map(pick => extremes[pick]) + [7e18],
+    offset: extremes[offset.0] * if offset.1 { 1.0 } else { -1.0 },
+  }
+
+  style = Style { ..style_of(sketch, max(extremes[limit], 1.0)), is_closed }
+  expect_finite_and_counted(Ribbon.dashed(extreme_points(sketch), pattern, style))
 }

@@ -1,0 +1,97 @@
+// Patterns that are very fine, very long or very uneven. A test here that took a step for each
+// repeat would run out of time.
+import thick_lines { Cap, Pattern, Point, Ribbon, Style, max_vertices }
+import ./helpers { capped, counts, is_same, line, parts, point, square }
+
+fn straight(length: F64) -> List<Point> { line([(0.0, 0.0), (length, 0.0)]) }
+
+test "a million dashes don't drift" {
+  ribbon = Ribbon.dashed(straight(2e6), Pattern { lengths: [1.0, 1.0] })
+  expect counts(ribbon) == (6_000_000, 4_000_000)
+  expect parts(ribbon).last() == (0, 1_999_998.0, 1_999_999.0)
+}
+
+test "lengths that round don't drift either" {
+  found = parts(Ribbon.dashed(straight(29_999.9), Pattern { lengths: [0.1, 0.2] }))
+  expect found.size == 100_000
+  for i, (_, from, to) in found {
+    expect from.is_near(F64(3 * i) / 10.0, 2e-11) and to.is_near(F64(3 * i + 1) / 10.0, 2e-11)
+  }
+}
+
+test "a pattern that's too fine is refused, unless it draws nothing or everything" {
+  (points, fine) = (straight(2e6), each(1e-3, 1e-9, 5e-324))
+  expect Ribbon.dashed(points, Pattern { lengths: [fine, fine] }) fails :too_many_vertices
+  expect Ribbon.dashed(
+    points,
+    Pattern { lengths: [0.0, fine] },
+    capped(:round),
+  ) fails :too_many_vertices
+  expect counts(Ribbon.dashed(points, Pattern { lengths: [0.0, fine] })) == (0, 0)
+  expect is_same(Ribbon.dashed(points, Pattern { lengths: [fine, 0.0] }), Ribbon.new(points))
+}
+
+test "a pattern is refused promptly when only its joins take it over the limit" {
+  // The bodies leave room for 4 more vertices, and the join needs 8.
+  bodies = max_vertices / 6
+  points = line([(0.0, 0.5), (0.0, 0.0), (2.0 * F64(bodies - 1) - 1.0, 0.0)])
+  expect Ribbon.dashed(
+    points,
+    Pattern { lengths: [1.0] },
+    Style { join: :round },
+  ) fails :too_many_vertices
+}
+
+test "a pattern that just fits isn't refused" {
+  // A straight dash has 32,768 vertices.
+  style = Style { ..capped(:round), join: :round, round_steps: 16_382 }
+  pattern = Pattern { lengths: [1.0] }
+  expect Ribbon.dashed(straight(262_144.0), pattern, style).vertex_count == max_vertices
+  expect Ribbon.dashed(straight(262_144.5), pattern, style) fails :too_many_vertices
+
+  // These two corners fit in the room of one dash, but only since they have no caps.
+  bent = line([(0.25, 0.25), (0.0, 0.25)]) + straight(262_141.0)
+  expect Ribbon.dashed(bent, pattern, style).vertex_count == max_vertices - 32_768 + 2 * (6 + 8191)
+}
+
+test "corners in a gap don't count toward the limit" {
+  style = Style { join: :round, round_steps: 65_535 }
+  points = List.filled_by(70_000, i => point(F64(i % 2), 0.0, 1.0))
+  expect Ribbon.new(points, style) fails :too_many_vertices
+  expect counts(Ribbon.dashed(points, Pattern { lengths: [1.0, 1e6] }, style)) == (6, 4)
+}
+
+test "dots that don't show, and gaps of 0, cost nothing on each repeat" {
+  lengths = each([0.0, 1.0], [1.0, 0.0]).repeat(99_998) + [1.0, 1.0]
+  points = List.filled_by(100_001, i => point(1e5 * F64(i), 0.0, 2.0))
+  expect Ribbon.dashed(points, Pattern { lengths }).vertex_count == 600_000
+}
+
+test "a huge offset is taken exactly" {
+  // 1e19 is 1 more than a multiple of 3.
+  (huge, small) = each((1e19, 1.0), (-1e19, -1.0))
+  expect is_same(
+    Ribbon.dashed(square(), Pattern { lengths: [2.0, 1.0], offset: huge }),
+    Ribbon.dashed(square(), Pattern { lengths: [2.0, 1.0], offset: small }),
+  )
+
+  // So is the number of times that the least float goes into it.
+  tiny = Pattern { lengths: [1e-323, 5e-324], offset: 1e19 }
+  expect parts(Ribbon.dashed(straight(2e-323), tiny)) == [(0, 0.0, 5e-324), (0, 1e-323, 2e-323)]
+}
+
+test "short lengths aren't lost beside a huge one" {
+  (pattern, expected): (Pattern, List<(Int, F64, F64)>) = each(
+    (Pattern { lengths: [1.0, 1e19], offset: -1.0 }, [(0, 1.0, 2.0)]),
+    (Pattern { lengths: [1e19, 5.0], offset: -5.0 }, [(0, 5.0, 10.0)]),
+    (Pattern { lengths: [1e19, 1.0, 2.0, 3.0], offset: 1e19 }, [(0, 1.0, 3.0), (0, 6.0, 10.0)]),
+  )
+
+  expect parts(Ribbon.dashed(straight(10.0), pattern, capped(each(Cap.all)))) == expected
+}
+
+test "a tiny gap never becomes an overlap, and is never lost" {
+  found = parts(Ribbon.dashed(straight(99.95), Pattern { lengths: [0.1, 1e-30] }))
+  expect found.size == 1000
+  for i in 1..found.size { expect found[i - 1].2 <= found[i].1 }
+}
