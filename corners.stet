@@ -50,7 +50,10 @@ spec fn Corner.suits(self, incoming: Segment, outgoing: Segment, style: Style) -
 
 fn corner_between(incoming: Segment, outgoing: Segment, style: Style) -> Corner {
   proved require style.is_valid()
-  claim result.suits(incoming, outgoing, style)
+  claim result.follows_style(incoming.end, outgoing.start, style)
+  claim result.outside == outside_of(incoming.end, outgoing.start)
+  claim result.has_room_in(incoming, outgoing)
+  claim result.has_no_spike(incoming.end.radius, style.miter_limit)
   claim result.joint.steps() <= style.round_steps
 
   (before, after) = (incoming.end, outgoing.start)

@@ -69,11 +69,11 @@ fn fits_in_mesh(segments: [Segment], runs: [Run], style: Style) -> Bool {
   capped = style.segment_vertices(none)
   var count = 0
   for i, run in runs {
-    count += (run.end - run.first) * capped
-    if run.is_joined {
-      count += style.segment_vertices(corner_after(segments, i, style)) - capped
-    }
+    invariant 0 <= count <= max_vertices
 
+    if run.first == run.end { continue }
+    corner: Corner? = if run.is_joined { corner_after(segments, i, style) } else { none }
+    count += (run.end - run.first - 1) * capped + style.segment_vertices(corner)
     if count > max_vertices { return false }
   }
 

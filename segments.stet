@@ -97,7 +97,7 @@ spec fn spans(direction: Vec2<F64>, length: F64, offset: Vec2<F64>) -> Bool {
 // A point that repeats the one before it has no direction, so it makes no segment.
 fn segments_between(points: [Point]) -> List<Segment> {
   proved require every point in points { point.is_valid() }
-  claim result.size <= points.size
+  claim result.size <= max(points.size - 1, 0)
   claim are_segments_of(result, points)
 
   var segments = List<Segment>(), along = 0.0

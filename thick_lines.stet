@@ -113,6 +113,7 @@ pub fn Ribbon.new(points: [Point], style: Style = Style {}) -> Ribbon fails Prob
     if is_ring or i + 1 < segments.size { corner_after(segments, i, style) } else { none }
   })
 
+  proof solid_line_is_limited(corners, style)
   Ribbon.counted(style, segments, corners)
 }
 
@@ -122,6 +123,13 @@ fn Style.check(self) fails Problem {
 }
 
 fn checked_segments(points: [Point], style: Style) -> List<Segment> fails Problem {
+  proved require style.is_valid()
+  claim succeeds == every point in points { point.is_valid() }
+  claim if fails problem { problem.is_first_in(points, style) }
+  claim if succeeds {
+    result.size <= points.size and are_segments_of(result, path_of(points, style))
+  }
+
   for index, point in points {
     if not point.has_valid_position() { fail :bad_position(index) }
     if not point.has_valid_width() { fail :bad_width(index) }
@@ -142,11 +150,23 @@ spec fn path_of(points: [Point], style: Style) -> [Point] {
 fn Ribbon.counted(style: Style, take segments: List<Segment>, take corners: List<Corner?>) -> Ribbon
     fails Problem {
   proved require style.is_valid() and are_corners_of(corners, segments, style)
+  claim fails == (vertices_for(corners, style) > max_vertices)
+  claim if fails problem { problem is :too_many_vertices }
+  claim if succeeds {
+    identical(result.style, style)
+      and identical(result.segments, segments)
+      and identical(result.corners, corners)
+  }
 
   // Refusing this early also keeps the sums below from overflowing.
   if segments.size > max_vertices { fail :too_many_vertices }
   var vertex_count = 0, triangle_count = 0
-  for corner in corners {
+  for i, corner in corners {
+    invariant vertex_count == vertices_for(corners[..i], style)
+      and 0 <= vertex_count <= i * (1 << 18)
+    invariant triangle_count == triangles_for(corners[..i], style)
+      and 0 <= triangle_count <= i * (1 << 18)
+
     vertex_count += style.segment_vertices(corner)
     triangle_count += style.segment_triangles(corner)
   }
@@ -294,6 +314,26 @@ spec fn vertices_for(corners: [Corner?], style: Style) -> Int {
 
 spec fn triangles_for(corners: [Corner?], style: Style) -> Int {
   corners.sum(corner => style.segment_triangles(corner))
+}
+
+// A joint is at most half a circle, and only the last segment can have two caps in place of one.
+proof fn solid_line_is_limited(corners: [Corner?], style: Style) {
+  require style.is_valid()
+  require every i, corner in corners {
+    if corner is some(joined) {
+      joined.joint.steps() <= style.round_steps
+    } else {
+      i + 1 == corners.size
+    }
+  }
+
+  decreases corners.size
+
+  spec most = Int(style.round_steps) + body_vertices
+  spec is_open = not corners.is_empty() and corners[corners.size - 1] is none
+  claim vertices_for(corners, style) <= corners.size * most + if is_open { most } else { 0 }
+
+  if not corners.is_empty() { solid_line_is_limited(corners[..corners.size - 1], style) }
 }
 
 // What the first `done` segments add to a mesh, with their joints and caps. A start cap is counted
