@@ -5,6 +5,28 @@ part of thick_lines
 // Checks a line and a pattern, and decides each dash and each corner that's in one.
 pub fn Ribbon.dashed(points: [Point], pattern: Pattern, style: Style = Style {}) -> Ribbon
     fails Problem | PatternProblem {
+  // Bad input is always refused, for the first thing that's wrong.
+  claim if succeeds {
+    style.is_valid() and pattern.is_valid() and every point in points { point.is_valid() }
+  }
+
+  claim if fails refusal {
+    match refusal {
+      PatternProblem(problem) => style.is_valid() and problem.is_first_in(pattern)
+      Problem(problem) =>
+        problem.is_first_in(points, style) and (pattern.is_valid() or not style.is_valid())
+    }
+  }
+
+  claim if succeeds { identical(result.style, style) }
+
+  // Whatever the pattern, no stretch is drawn twice, and every part keeps to its own segment.
+  claim if succeeds { are_in_order(result.segments) }
+  spec path = path_of(points, style)
+  claim if succeeds and not moves_before(path.size - 1, path).is_empty() {
+    every piece in result.segments { piece.is_on(path) }
+  }
+
   style.check()
   pattern.check()
   pairs = pattern.pairs()
@@ -22,6 +44,27 @@ pub fn Ribbon.dashed(points: [Point], pattern: Pattern, style: Style = Style {})
   })
 
   Ribbon.counted(style, parts, corners)
+}
+
+spec fn are_in_order(parts: [Segment]) -> Bool {
+  every i in 1..parts.size { parts[i - 1].end.along <= parts[i].start.along }
+}
+
+// Both ends have one segment's number and direction, and are between its points in x, y and width.
+spec fn Segment.is_on(self, path: [Point]) -> Bool {
+  any whole: Segment {
+    whole.is_between(path) and whole.has_section(@start) and whole.has_section(@end)
+  }
+}
+
+spec fn is_between(value: F64, a: F64, b: F64) -> Bool { a <= value <= b or b <= value <= a }
+
+spec fn Segment.has_section(self, section: Section) -> Bool {
+  (section.segment == @start.segment or section.segment == @end.segment)
+    and (section.direction == @start.direction or section.direction == @end.direction)
+    and is_between(section.center.x, @start.center.x, @end.center.x)
+    and is_between(section.center.y, @start.center.y, @end.center.y)
+    and is_between(section.radius, @start.radius, @end.radius)
 }
 
 // The dashes `first..end` have a part on one segment. If the last of them goes on around the
@@ -82,15 +125,25 @@ fn fits_in_mesh(segments: [Segment], runs: [Run], style: Style) -> Bool {
 
 // Returns the parts in order, and whether each is joined to the next.
 fn cut(segments: [Segment], runs: [Run], dashes: Dashes) -> (List<Segment>, List<Bool>) {
-  proved require runs.size == segments.size
-  claim result.0.size == result.1.size
+  proved require runs.size == segments.size and are_in_order(segments)
+  claim result.0.size == result.1.size and are_in_order(result.0)
+  claim are_cut_from(result.0, segments)
 
   var parts = List<Segment>(), joins = List<Bool>(), drawn = 0.0
   for i, run in runs {
+    invariant parts.size == joins.size and are_in_order(parts) and are_cut_from(parts, segments)
+    invariant drawn == if parts.last() is some(last) { last.end.along } else { 0.0 }
+    invariant i == segments.size or drawn <= segments[i].start.along
+
     for index in run.first..run.end {
+      invariant parts.size == joins.size and are_in_order(parts) and are_cut_from(parts, segments)
+      invariant drawn == if parts.last() is some(last) { last.end.along } else { 0.0 }
+      invariant drawn <= segments[i].end.along
+
       // Rounding could otherwise turn a tiny gap into an overlap.
       dash = dashes.at(index)
-      piece = segments[i].part_between(max(dash.start, drawn), dash.end)
+      piece =
+        segments[i].part_between(if dash.start > drawn { dash.start } else { drawn }, dash.end)
       drawn = piece.end.along
       parts.push(piece)
       joins.push(run.is_joined and index + 1 == run.end)
@@ -100,8 +153,20 @@ fn cut(segments: [Segment], runs: [Run], dashes: Dashes) -> (List<Segment>, List
   (parts, joins)
 }
 
+spec fn are_cut_from(parts: [Segment], segments: [Segment]) -> Bool {
+  every piece in parts {
+    any whole in segments {
+      whole.has_section(piece.start) and whole.has_section(piece.end)
+    }
+  }
+}
+
 // The part of a segment that's between two distances along the line, which may be past its ends.
 fn Segment.part_between(self, from: F64, to: F64) -> Segment {
+  claim @has_section(result.start) and @has_section(result.end)
+  claim @start.along <= result.start.along <= result.end.along <= @end.along
+  claim not (result.start.along < from) or result.start.along == @end.along
+
   // This also keeps the whole of a segment that's too short to change `along`.
   if from < to and from <= @start.along and @end.along <= to { return self }
   start = @section_at(from)
@@ -110,6 +175,16 @@ fn Segment.part_between(self, from: F64, to: F64) -> Segment {
 }
 
 fn Segment.section_at(self, along: F64) -> Section {
+  claim @has_section(result)
+  claim result.along
+    == if along >= @end.along {
+      @end.along
+    } else if along > @start.along {
+      along
+    } else {
+      @start.along
+    }
+
   if along >= @end.along { return @end }
   if not (along > @start.along) { return @start }
   ahead = along - @start.along

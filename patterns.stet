@@ -24,12 +24,38 @@ PatternProblem is Shown {
 }
 
 fn Pattern.check(self) fails PatternProblem {
+  claim succeeds == @is_valid()
+  claim if fails problem { problem.is_first_in(self) }
+
   if @lengths.find_where(length => not (0.0 <= length <= max_magnitude)) is some(index) {
     fail :bad_length(index)
   }
 
   if not @lengths.is_empty() and @lengths.all(length => length == 0.0) { fail :only_zeros }
   if not (@offset.abs() <= max_magnitude) { fail :bad_offset }
+}
+
+spec fn are_lengths(lengths: [F64]) -> Bool {
+  every length in lengths { 0.0 <= length <= 1e19 }
+}
+
+spec fn Pattern.is_only_zeros(self) -> Bool {
+  @lengths.size > 0 and every length in @lengths { length == 0.0 }
+}
+
+spec fn Pattern.is_valid(self) -> Bool {
+  are_lengths(@lengths) and not @is_only_zeros() and -1e19 <= @offset <= 1e19
+}
+
+// What the problem names is wrong, and nothing before it is.
+spec fn PatternProblem.is_first_in(self, pattern: Pattern) -> Bool {
+  lengths = pattern.lengths
+  match self {
+    :bad_length(i) =>
+      i < lengths.size and are_lengths(lengths[..i]) and not (0.0 <= lengths[i] <= 1e19)
+    :only_zeros => pattern.is_only_zeros()
+    :bad_offset => are_lengths(lengths) and not pattern.is_only_zeros() and not pattern.is_valid()
+  }
 }
 
 // One repeat of the pattern, as the lengths of each dash and the gap after it.

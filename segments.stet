@@ -19,7 +19,7 @@ type Section { segment: Size, center: Vec2<F64>, direction: Vec2<F64>, radius: F
   claim 0.0 <= @radius <= max_radius and 0.0 <= @along <= max_along
 
 type Segment { start: Section, end: Section, length: F64 }
-  claim 0.0 <= @length <= max_length
+  claim 0.0 <= @length <= max_length and @start.along <= @end.along
 
 spec fn is_unit(vector: Vec2<F64>) -> Bool {
   vector.x.abs() <= 1.001
