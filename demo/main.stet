@@ -1,7 +1,7 @@
 // Prints an SVG of a few lines' triangles. The color follows the distance along each line, and is
 // translucent so that an overlap shows.
 import markup
-import thick_lines { Mesh, Point, Ribbon, Style }
+import thick_lines { Mesh, Pattern, Point, Ribbon, Style }
 
 // It has two blunt corners, and one that's too sharp for the usual miter limit.
 fn zigzag(left: F64) -> List<Point> {
@@ -22,6 +22,13 @@ fn flourish() -> List<Point> {
   })
 }
 
+// A border on a map, which closes at its top left corner.
+fn border(left: F64) -> List<Point> {
+  [(0.0, 440.0), (110.0, 460.0), (210.0, 430.0), (180.0, 560.0), (20.0, 545.0)].map(
+    ((x, y)) => Point { x: left + x, y, width: 14.0 }
+  )
+}
+
 fn gallery() -> Mesh {
   round = Style { join: :round, start_cap: :round, end_cap: :round, round_steps: 8 }
   ribbons = [
@@ -30,6 +37,17 @@ fn gallery() -> Mesh {
     Ribbon.new(zigzag(600.0), round),
     Ribbon.new(flourish(), Style { ..round, join: :miter }),
     Ribbon.new([Point { x: 810.0, y: 370.0, width: 30.0 }], round),
+    Ribbon.new(border(40.0), Style { is_closed: true }),
+    Ribbon.dashed(
+      border(320.0),
+      Pattern { lengths: [45.0, 16.0], offset: 20.0 },
+      Style { is_closed: true },
+    ),
+    Ribbon.dashed(
+      border(600.0),
+      Pattern { lengths: [33.0, 22.0, 0.0, 22.0], offset: 16.0 },
+      Style { ..round, is_closed: true },
+    ),
   ]
 
   // The counts are known before any triangle is built.
@@ -53,7 +71,7 @@ fn svg(mesh: Mesh) -> Html {
   }
 
   """
-    <svg xmlns="http://www.w3.org/2000/svg" viewBox="0 0 870 410" fill-opacity="0.6"
+    <svg xmlns="http://www.w3.org/2000/svg" viewBox="0 0 870 590" fill-opacity="0.6"
       stroke="#234" stroke-width="0.3" stroke-linejoin="round">
     {polygons}</svg>
     """
