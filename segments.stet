@@ -101,6 +101,7 @@ fn segments_between(points: [Point]) -> List<Segment> {
   claim are_segments_of(result, points)
 
   var segments = List<Segment>(), along = 0.0
+  segments.reserve(max(points.size - 1, 0))
   for next in 1..points.size {
     invariant 0.0 <= along <= max_along and segments.size < next
     invariant indexes_of(segments) == moves_before(next - 1, points)
