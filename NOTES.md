@@ -25,5 +25,5 @@
 - The dot of a line that never moves faces along the x axis, and its `segment` is 0, even if it has only one point. With two butt caps, or no points, the mesh is empty.
 - The style is checked before the points, including fields that it doesn't use. The miter limit comes before the round steps. A `Problem` names the first bad point, and its position before its width.
 - A dot with a gap of 0 between it and a dash, or another dot, is part of that dash or dot. A pattern whose gaps are all 0 is solid.
-- A pattern is laid out by `along`, so it's as precise as `along` is: about 16 digits. A dash or a gap that's too short to show there still counts, with its vertices and caps.
+- A pattern is laid out by `along`, so it's as precise as that is. `along` is a running sum of the segments' lengths, rounded to about 16 digits at each point. A dash or a gap that's too short to show there still counts, with its vertices and caps.
 - An offset is taken exactly, however large it is. The lengths are the floats that were given, so 0.1 and 0.2 don't repeat after exactly 0.3.

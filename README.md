@@ -1,5 +1,5 @@
 # thick_lines
-A Stet package that turns a polyline, with a width at each point, into triangles. It has miter, bevel and round joins, and butt, square and round caps. Each vertex carries distances for texturing.
+A Stet package that turns a polyline, with a width at each point, into triangles. It has miter, bevel and round joins, and butt, square and round caps. A line can be closed, dashed or both. Each vertex carries distances for texturing.
 
 Add it to a program with `stet add PATH/TO/THIS/FOLDER local/thick_lines`.
 
@@ -27,7 +27,7 @@ fn main() {
 
 To draw many lines together, start with `Mesh.new()` and `add` each ribbon. `reserve` makes room beforehand, and `clear` keeps the memory for the next frame.
 
-demo/main.stet does that, and draws every join and cap. Build and run it with `stet build demo/main.stet -o tmp/demo && tmp/demo > tmp/lines.svg`.
+demo/main.stet does that, and draws every join and cap, with rings and dashes. Build and run it with `stet build demo/main.stet -o tmp/demo && tmp/demo > tmp/lines.svg`.
 
 ## Styles
 | Field | Default | What it is |
@@ -36,15 +36,36 @@ demo/main.stet does that, and draws every join and cap. Build and run it with `s
 | `start_cap`, `end_cap` | `:butt` | `:butt` stops at the point. `:square` and `:round` go half a width past it |
 | `miter_limit` | 4 | How far a miter's tip may be from its point, in half widths, as in SVG. A sharper corner is beveled |
 | `round_steps` | 16 | The triangles in half a circle, from 2 to 65,535 |
+| `is_closed` | `false` | Whether the line is a ring |
 
 `Ribbon.new` fails with a `Problem` unless coordinates are within ±1e19, widths are from 0 to 1e19, the miter limit is from 1 to 1e19, and there are at least 2 round steps. It and `Mesh.add` also fail if a mesh would have more than 2^32 vertices, since indexes are u32s.
+
+## Rings and dashes
+```stet
+border = Ribbon.new(points, Style { is_closed: true })
+dashes = Ribbon.dashed(points, Pattern { lengths: [6.0, 4.0], offset: 3.0 }, Style { is_closed: true })
+dots = Ribbon.dashed(points, Pattern { lengths: [0.0, 5.0] }, Style { start_cap: :round, end_cap: :round })
+```
+
+A closed line runs on as if its first point were given again, and `along` runs from 0 to its perimeter. A solid ring has no caps. Its closing corner is like any other, and belongs to the last segment.
+
+A `Pattern`'s `lengths` are on the center line: dash, gap, dash, gap, repeating through corners and repeated points. An odd list is taken twice over, and an empty one is solid. Its `offset` is how far into the pattern the line starts, and may be negative.
+- Each dash is drawn as an open line, with the style's joins and both caps. Caps reach into the gaps, and may overlap. The width at a cut is interpolated, and a trim may take half of the dash's part of a segment. Vertices keep the whole line's `segment` and `along`.
+- A dash that starts or ends exactly on a corner has no join there. Dashes with a gap of 0 between them are one dash.
+- A dash of length 0 is a dot made of its caps, so two butt caps give nothing. On a corner, it belongs to the later segment. A dot at either end of the line is drawn, but a longer dash that only touches an end isn't.
+- On a ring, a dash that reaches the end is joined to one that leaves the start. Dots aren't joined, and of one at each end, only the first is drawn.
+- Where only rounding decides whether a dash reaches a corner or an end, it may go either way.
+
+`Ribbon.dashed` fails as `Ribbon.new` does, or with a `PatternProblem` unless each length is from 0 to 1e19, they aren't all 0, and the offset is within ±1e19. The pattern is checked after the style, and before the points. One that's too fine gets `:too_many_vertices` before any dash is made.
+
+A million dashes take about 0.1 s. Their ribbon takes about 170 bytes for each, before its mesh is built.
 
 ## The mesh
 | Vertex field | What it is |
 |-|-|
 | `x`, `y` | Its position |
-| `segment` | Its source: segment i runs from your point i to point i + 1. A triangle's three vertices agree, and a bevel or a round join belongs to the segment before it |
-| `along` | Its distance along the center line from the first point. It's negative in a start cap |
+| `segment` | Its source: segment i runs from your point i to point i + 1, or to point 0 where it closes a ring. A triangle's three vertices agree, and a bevel or a round join belongs to the segment before it |
+| `along` | Its distance along the center line from the first point. It's negative in a cap that reaches back past that |
 | `across` | Its distance from the center line, positive on the left |
 
 - Distances are in the units of your points, and are measured square to the vertex's own segment, so a texture isn't skewed. That makes `along` jump at the seam of a corner. In a bevel or a round join, they're measured from the corner's point.
@@ -53,30 +74,34 @@ demo/main.stet does that, and draws every join and cap. Build and run it with `s
 - Beside a corner, a segment that tapers is narrower or wider than a plain trapezoid, and most of all where it's short and the corner is sharp. Its edges run straight to a tip and a trim that are placed by the corner's width alone. Bevel and round joins keep the outer edge true.
 - A repeated point is skipped. If it has another width, the width jumps there, and a miter becomes a bevel.
 - A complete reversal ends flat, or in half a circle if joins are round.
-- A line that never moves is a dot, made of its caps at its greatest width.
+- A line that never moves is a dot, made of its caps at its greatest width, closed or not and whatever the pattern.
 
 A million points take about 0.2 s, and give 6 or 7 million vertices of 40 bytes each. Round joins at sharp corners can triple both.
 
 ## What's proved
+These cover rings and dashes too. On a dashed line, the rules for corners are proved wherever two parts are joined. Which parts are joined is only tested.
 - The quoted counts are exactly the numbers of vertices and triangles that `mesh` builds, or `add` adds.
 - Every triangle's indexes refer to vertices that exist.
 - Every number in a mesh is finite, even as a 32-bit float. That rests on sines and cosines being from -1 to 1, which is checked on every call.
 - `add` keeps every vertex and triangle that the mesh had, and adds just those that `mesh` would build, renumbered. If it fails, nothing changes. `reserve` changes nothing, and `clear` leaves nothing.
-- A line that moves has one segment for each move from a point to the next, in order, with those points' positions and widths. A segment's direction and length lead from one point to the other, to within 1e-14 of its length plus 1e-30.
+- A line from `Ribbon.new` that moves has one segment for each move from a point to the next, in order, with those points' positions and widths. A segment's direction and length lead from one point to the other, to within 1e-14 of its length plus 1e-30. Each is joined to the next, and the last is joined to the first just if the line is closed.
+- A dashed line's parts are in order of `along`, and never overlap in it, so no stretch is drawn twice. Each has the number and the direction of one of your segments, and its ends are between that segment's points in x, in y and in width.
 - No edge makes a spike at a corner. The two outer edges either end square, within their own half widths of the point, or share a tip that's within the limit times half the width. The inner edges end square too, or are cut back by no more than half of either segment. For rounding, a distance is allowed a billionth of itself, 1e-15 of the point's coordinates, and 1e-30.
 - With bevel joins, every turn is beveled: both outer edges end square, and one triangle joins them. With round joins, they end square, and at least one triangle is added.
 - With miter joins, a turn is beveled if it exceeds the limit or the width jumps. Any other has one tip and no more triangles. A turn whose cosine is within 1e-13 of the sharpest allowed may get either, though never a spike. With a limit in the millions, that takes in every corner that exceeds it, except for a reversal.
 - A reversal never gets a miter, whatever the limit. That's proved where two segments' directions are opposite to within 1e-15 radians. That rounding keeps a reversal so close is only tested.
-- A number that's out of range is refused, and the `Problem` names the first one. A good line is never refused if it has up to 195 million points with the default `round_steps`, or 65,000 with any.
+- A number that's out of range is refused, and so is a pattern of only zeros. The failure names the first thing that's wrong. Good input can only be refused for too many vertices, and `Ribbon.new` never refuses a good line if it has up to 195 million points with the default `round_steps`, or 65,000 with any.
 
 The proofs about corners stop at how far a vertex may be from its point, and which vertices are joined. They place a square end or a trim by the code's own formula, and don't say that a tip or a trim is where the edges really cross. They say nothing of the shape or the size of a round join, a cap or a dot.
 
-Apart from running out of memory, it can panic only if that check on sines and cosines fails, or a like one on a corner's angle.
+Apart from running out of memory, its own code can panic only if that check on sines and cosines fails, or a like one on a corner's angle.
 
 ## What's only tested
 The rest of the shape, and each vertex's `segment`, `along` and `across`. The generated lines are mostly on a small grid, with many repeats, reversals and jumps in width.
-- Lines that taper, and lines of one width, are compared with a model that has a polygon for each segment, join and cap. They have to have its vertices and its area, and cover each sampled place as many times as it does. At a tapered corner, the model follows the choice in NOTES.md.
+- Lines that taper, lines of one width and rings are compared with a model that has a polygon for each segment, join and cap. They have to have its vertices and its area, and cover each sampled place as many times as it does. At a tapered corner, the model follows the choice in NOTES.md.
 - Without that choice, a line of one width is compared with a plain stroke, and a line that tapers is checked to be no thinner than its narrowest point.
 - No triangle is folded over, and the two sides of each seam match bit for bit, so there's no crack.
+- That every dash is drawn, and no gap. Dashed lines and rings are compared with a model that walks the pattern in whole numbers, and draws each dash as a solid line. Examples test for drift over a million dashes, and try huge offsets and very uneven lengths.
+- That a pattern is refused just when its mesh would be too large, and that a fine or a long pattern is quick.
 - Exact reversals, in any direction and at many scales, end flat or in half a circle.
 - Examples test dots, very slight turns, and miters up to 1e15 half widths long.
