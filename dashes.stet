@@ -112,8 +112,6 @@ fn fits_in_mesh(segments: [Segment], runs: [Run], style: Style) -> Bool {
   capped = style.segment_vertices(none)
   var count = 0
   for i, run in runs {
-    invariant 0 <= count <= max_vertices
-
     if run.first == run.end { continue }
     corner: Corner? = if run.is_joined { corner_after(segments, i, style) } else { none }
     count += (run.end - run.first - 1) * capped + style.segment_vertices(corner)
@@ -131,13 +129,11 @@ fn cut(segments: [Segment], runs: [Run], dashes: Dashes) -> (List<Segment>, List
 
   var parts = List<Segment>(), joins = List<Bool>(), drawn = 0.0
   for i, run in runs {
-    invariant parts.size == joins.size and are_in_order(parts) and are_cut_from(parts, segments)
     invariant drawn == if parts.last() is some(last) { last.end.along } else { 0.0 }
     invariant i == segments.size or drawn <= segments[i].start.along
 
     for index in run.first..run.end {
       invariant parts.size == joins.size and are_in_order(parts) and are_cut_from(parts, segments)
-      invariant drawn == if parts.last() is some(last) { last.end.along } else { 0.0 }
       invariant drawn <= segments[i].end.along
 
       // Rounding could otherwise turn a tiny gap into an overlap.

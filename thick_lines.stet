@@ -162,6 +162,7 @@ fn Ribbon.counted(style: Style, take segments: List<Segment>, take corners: List
   if segments.size > max_vertices { fail :too_many_vertices }
   var vertex_count = 0, triangle_count = 0
   for i, corner in corners {
+    // A body and two caps add less than 2^18 to either count.
     invariant vertex_count == vertices_for(corners[..i], style)
       and 0 <= vertex_count <= i * (1 << 18)
     invariant triangle_count == triangles_for(corners[..i], style)
