@@ -154,6 +154,9 @@ proof fn inside_is_drawn(ribbon: Ribbon, i: Int) {
   prove identical(vertices[side.index_from(start)], corner.row_after(before, after).on(side))
   square_end_is_within(before, side)
   square_end_is_within(after, side)
+
+  // This picks out one corner's part of the ribbon's claim. The proof is slow without it.
+  prove corner.suits(ribbon.segments[i], ribbon.segments[ribbon.next(i)], ribbon.style)
 }
 
 proof fn outer_vertices_are_limited(corner: Corner, before: Section, after: Section, style: Style) {

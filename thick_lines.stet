@@ -238,6 +238,9 @@ fn Mesh.add_ribbon(edit self, ribbon: Ribbon) {
     invariant @has_grown(old self, ribbon.vertices_before(i), ribbon.triangles_before(i))
     invariant @has_added(old self, ribbon.vertices_until(i), ribbon.faces_until(i, first))
 
+    // There's room for all that this segment adds. The proof is slow without this.
+    prove ribbon.vertices_before(i + 1) <= ribbon.vertex_count
+
     (start, end) = @add_body(ribbon.start_row(i), ribbon.end_row(i))
     if ribbon.corner_before(i) is none { @add_cap(:start, segment.start, start, ribbon.style) }
     if ribbon.corners[i] is some(corner) {
