@@ -1,7 +1,8 @@
 # Notes
 
 ## Open questions about the spec
-- **Should the pattern be a field of `Style`?** The ticket speaks of it as part of the style, but also says that no caller's code has to change. Its refusals would be new cases of `Problem`, and a caller's `match` on all of those would stop compiling. So a pattern is passed to `Ribbon.dashed`, and is refused with a `PatternProblem`.
+- **What fraction of a line that never moves is `along`?** Its length is 0, so the ticket's division is undefined, against rule 2. Every vertex of its dot is 0 along, caps included.
+- **What if a fraction is too large for a 32-bit float?** A cap or a tip can reach more than 3e38 times the length of a tiny line. Rule 2 rules out an infinity, and rule 9 a refusal, so such an `along` stops at 3e38 or -3e38.
 
 ## Rules that must always hold
 1. A corner whose miter exceeds the limit is beveled, so my line never has a spike.
@@ -9,9 +10,11 @@
 3. The counts that I'm quoted are exactly the sizes of the mesh, so my buffers fit.
 4. Every triangle refers to vertices that exist.
 5. The mesh covers my line, or each of its dashes, at its width, with no gaps and nothing extra. A taper beside a corner is the exception, as the first of the other rules says.
-6. Every vertex tells me its true segment, and its true distance along and across the line.
+6. Every vertex tells me its true segment, and its true distance along and across the line, or the true fraction where I ask for one.
 7. Caps aside, every stretch that my pattern makes a dash is drawn exactly once, and no stretch in a gap is drawn, with no drift on a long line.
 8. An open, solid line pays nothing for rings and dashes: its mesh, its speed and the code that asks for it are the same.
+9. Asking for a fraction changes that one number alone. My positions, segments, triangles, counts and refusals stay the same.
+10. If I ask for no fraction, I pay nothing for them: my mesh, its speed, its size and the code that asks for it are the same.
 
 ## Other rules
 - A tapered corner's tip and trim are put where they would be if both segments had the corner's width, so whether it's beveled depends on its angle alone. With widths of 2, 10 and 2 on segments 10 long, a miter's outer edge passes the middle point at 3.7 instead of 5 if the turn is 90 degrees, and at 2.4 if it's 150.
@@ -27,3 +30,5 @@
 - A dot with a gap of 0 between it and a dash, or another dot, is part of that dash or dot. A pattern whose gaps are all 0 is solid.
 - A pattern is laid out by `along`, so it's as precise as that is. `along` is a running sum of the segments' lengths, rounded to about 16 digits at each point. A dash or a gap that's too short to show there still counts, with its vertices and caps.
 - An offset is taken exactly, however large it is. The lengths are the floats that were given, so 0.1 and 0.2 don't repeat after exactly 0.3.
+- At a width of 0, `across` as a fraction is what it would be at any other width: 1 on the left edge, -1 on the right, and the values between around a round cap. So a texture runs right into a stroke's point.
+- The tip of a round cap is 0 across only to within rounding, as a fraction or as a distance.
