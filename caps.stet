@@ -23,12 +23,12 @@ fn Style.cap_triangles(self, end: End) -> Int {
   if @cap_at(end) is :butt { 0 } else { @cap_vertices(end) + 1 }
 }
 
-fn Mesh.add_cap(edit self, end: End, section: Section, row: Row<u32>, style: Style) {
+fn Mesh.add_cap(edit self, end: End, section: Section, row: Row<u32>, style: Style, ruler: Ruler) {
   proved require style.round_steps >= 2 and @has_room(style.cap_vertices(end)) and @has_row(row)
   proved require is_row_around(row, row.center)
   claim @has_grown(old self, style.cap_vertices(end), style.cap_triangles(end))
   spec first = old @vertices.size
-  spec rim = style.cap_rim(end, section)
+  spec rim = style.cap_rim(end, section, ruler)
   claim @has_added(old self, rim, style.cap_faces(end, row.center, first))
 
   if style.cap_at(end) is :butt { return }
@@ -43,7 +43,7 @@ fn Mesh.add_cap(edit self, end: End, section: Section, row: Row<u32>, style: Sty
       fan(:right, row.center, edges.right, first, step - 1),
     )
 
-    to = @add_vertex(style.cap_vertex(end, section, step))
+    to = @add_vertex(style.cap_vertex(end, section, step, ruler))
     @add_triangle(edges.center, from, to)
     from = to
   }
@@ -51,7 +51,7 @@ fn Mesh.add_cap(edit self, end: End, section: Section, row: Row<u32>, style: Sty
   @add_triangle(edges.center, from, edges.left)
 }
 
-fn Style.cap_vertex(self, end: End, section: Section, step: Int) -> Vertex {
+fn Style.cap_vertex(self, end: End, section: Section, step: Int, ruler: Ruler) -> Vertex {
   proved require @round_steps >= 2
   claim result.fits_f32()
 
@@ -63,7 +63,7 @@ fn Style.cap_vertex(self, end: End, section: Section, step: Int) -> Vertex {
   }
 
   offset = on_rim * (end.outward * section.radius)
-  section.vertex(offset.y, -offset.x)
+  ruler.measured(section.vertex(offset.y, -offset.x), -end.outward * on_rim.x)
 }
 
 fn Style.cap_at(self, end: End) -> Cap {

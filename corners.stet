@@ -210,12 +210,19 @@ fn Joint.steps(self) -> u16 {
 
 // Fills the outside of a corner with a fan around its center. `end` is the row that ends the
 // segment before it, which the fan belongs to.
-fn Mesh.add_joint(edit self, corner: Corner, before: Section, after: Section, end: Row<u32>) {
+fn Mesh.add_joint(
+  edit self,
+  corner: Corner,
+  before: Section,
+  after: Section,
+  end: Row<u32>,
+  ruler: Ruler,
+) {
   proved require @has_room(corner.joint.steps()) and @has_row(end)
   proved require is_row_around(end, end.center)
   claim @has_grown(old self, corner.joint.steps(), corner.joint.steps())
   spec first = old @vertices.size
-  spec rim = corner.rim(before, after)
+  spec rim = corner.rim(before, after, ruler)
   claim @has_added(old self, rim, corner.faces(end.center, first))
 
   if corner.joint.steps() == 0 { return }
@@ -231,14 +238,14 @@ fn Mesh.add_joint(edit self, corner: Corner, before: Section, after: Section, en
         fan(side, end.center, end.on(side), first, step - 1),
       )
 
-      to = @add_vertex(rim_vertex(before, after, side, arc, step))
+      to = @add_vertex(ruler.measured(rim_vertex(before, after, side, arc, step), side.sign))
       @add_fan_triangle(side, end.center, from, to)
       from = to
     }
   }
 
   last = Vertex { ..after.edge_vertex(side, 0.0), segment: before.segment, along: before.along }
-  @add_fan_triangle(side, end.center, from, @add_vertex(last))
+  @add_fan_triangle(side, end.center, from, @add_vertex(ruler.measured(last, side.sign)))
 }
 
 // The nearest place on the center line is the corner itself, so distances are measured from there.

@@ -32,15 +32,15 @@ spec fn Ribbon.faces_until(self, done: Int, first: Int) -> [Face] {
 spec fn Ribbon.vertices_at(self, i: Int) -> [Vertex] {
   require 0 <= i < @segments.size
 
-  segment = @segments[i]
-  head = if @corner_before(i) is none { @style.cap_rim(:start, segment.start) } else { [] }
+  (segment, ruler) = (@segments[i], @ruler())
+  head = if @corner_before(i) is none { @style.cap_rim(:start, segment.start, ruler) } else { [] }
   tail = if @corners[i] is some(corner) {
-    corner.rim(segment.end, @segments[@next(i)].start)
+    corner.rim(segment.end, @segments[@next(i)].start, ruler)
   } else {
-    @style.cap_rim(:finish, segment.end)
+    @style.cap_rim(:finish, segment.end, ruler)
   }
 
-  row_vertices(@start_row(i)) + row_vertices(@end_row(i)) + head + tail
+  row_vertices(@start_row(i), ruler) + row_vertices(@end_row(i), ruler) + head + tail
 }
 
 spec fn Ribbon.faces_at(self, i: Int, first: Int) -> [Face] {
@@ -58,7 +58,9 @@ spec fn Ribbon.faces_at(self, i: Int, first: Int) -> [Face] {
   body_faces(@start_row(i), @end_row(i), first) + head + tail
 }
 
-spec fn row_vertices(row: Row<Vertex>) -> [Vertex] { [row.left, row.center, row.right] }
+spec fn row_vertices(row: Row<Vertex>, ruler: Ruler) -> [Vertex] {
+  [ruler.measured(row.left, 1.0), ruler.measured(row.center, 0.0), ruler.measured(row.right, -1.0)]
+}
 
 // A row's indexes are its center's, and the one on each side of that.
 spec fn is_row_around(row: Row<u32>, center: Int) -> Bool {
@@ -89,11 +91,12 @@ spec fn taper_faces(wide: Int, narrow: Int, right: Int) -> [Face] {
 }
 
 // The new vertices of a cap, from one edge to the other.
-spec fn Style.cap_rim(self, end: End, section: Section) -> [Vertex] {
+spec fn Style.cap_rim(self, end: End, section: Section, ruler: Ruler) -> [Vertex] {
   require @round_steps >= 2
 
   range_list(1, @cap_vertices(end) + 1).map(step => {
-    known_cap_vertex(self, end, section, step) else section.vertex(0.0, 0.0)
+    known_cap_vertex(self, end, section, step, ruler)
+      else ruler.measured(section.vertex(0.0, 0.0), 0.0)
   })
 }
 
@@ -105,14 +108,14 @@ spec fn Style.cap_faces(self, end: End, center: Int, first: Int) -> [Face] {
   fan(:right, center, from, first, count) + [face(center, first + count - 1, to)]
 }
 
-spec fn Corner.rim(self, before: Section, after: Section) -> [Vertex] {
+spec fn Corner.rim(self, before: Section, after: Section, ruler: Ruler) -> [Vertex] {
   last = Vertex { ..after.edge_vertex(@outside, 0.0), segment: before.segment, along: before.along }
   match @joint {
     :straight | :miter(_) => []
-    :bevel => [last]
+    :bevel => [ruler.measured(last, @outside.sign)]
     :round(arc) => range_list(1, arc.steps).map(step => {
-      known_rim_vertex(before, after, @outside, arc, step) else last
-    }) + [last]
+      ruler.measured(known_rim_vertex(before, after, @outside, arc, step) else last, @outside.sign)
+    }) + [ruler.measured(last, @outside.sign)]
   }
 }
 
@@ -177,10 +180,10 @@ proof fn segment_has_its_counts(ribbon: Ribbon, i: Int) {
 
 // The check on sines and cosines could panic, and a spec needs a value even then. To a proof, these
 // are none in that case, when no mesh is built, so it doesn't matter what takes their place.
-fn known_cap_vertex(style: Style, end: End, section: Section, step: Int) -> Vertex? {
+fn known_cap_vertex(style: Style, end: End, section: Section, step: Int, ruler: Ruler) -> Vertex? {
   proved require style.round_steps >= 2
 
-  style.cap_vertex(end, section, step)
+  style.cap_vertex(end, section, step, ruler)
 }
 
 fn known_rim_vertex(before: Section, after: Section, side: Side, arc: Arc, step: Int) -> Vertex? {

@@ -2,6 +2,7 @@
 
 part of thick_lines
 
+// A style may ask for `across` as a fraction.
 pub data Vertex {
   x: F64,
   y: F64,

@@ -197,19 +197,24 @@ fn Section.square_row(self) -> Row<Vertex> {
 
 // A body is two quadrilaterals, one on each side of the center line. Returns the indexes of
 // its two rows.
-fn Mesh.add_body(edit self, start_row: Row<Vertex>, end_row: Row<Vertex>) -> (Row<u32>, Row<u32>) {
+fn Mesh.add_body(
+  edit self,
+  start_row: Row<Vertex>,
+  end_row: Row<Vertex>,
+  ruler: Ruler,
+) -> (Row<u32>, Row<u32>) {
   proved require @has_room(body_vertices) and row_fits_f32(start_row) and row_fits_f32(end_row)
   claim @has_grown(old self, body_vertices, body_triangles)
   spec first = old @vertices.size
   claim is_row_around(result.0, first + 1) and is_row_around(result.1, first + 4)
   claim @has_added(
     old self,
-    row_vertices(start_row) + row_vertices(end_row),
+    row_vertices(start_row, ruler) + row_vertices(end_row, ruler),
     body_faces(start_row, end_row, first),
   )
 
-  start = @add_row(start_row)
-  end = @add_row(end_row)
+  start = @add_row(start_row, ruler)
+  end = @add_row(end_row, ruler)
 
   // A trim can make a tapered quadrilateral concave. The diagonal that starts at the center of the
   // wider end always stays inside it.
@@ -236,14 +241,14 @@ fn Mesh.add_taper(edit self, wide: Row<u32>, narrow: Row<u32>) {
   @add_triangle(wide.center, wide.right, narrow.right)
 }
 
-fn Mesh.add_row(edit self, row: Row<Vertex>) -> Row<u32> {
+fn Mesh.add_row(edit self, row: Row<Vertex>, ruler: Ruler) -> Row<u32> {
   proved require @has_room(3) and row_fits_f32(row)
   claim @has_grown(old self, 3, 0) and is_row_around(result, old @vertices.size + 1)
-  claim @has_added(old self, row_vertices(row), [])
+  claim @has_added(old self, row_vertices(row, ruler), [])
 
   Row {
-    left: @add_vertex(row.left),
-    center: @add_vertex(row.center),
-    right: @add_vertex(row.right),
+    left: @add_vertex(ruler.measured(row.left, 1.0)),
+    center: @add_vertex(ruler.measured(row.center, 0.0)),
+    right: @add_vertex(ruler.measured(row.right, -1.0)),
   }
 }

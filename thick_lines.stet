@@ -6,7 +6,7 @@ pub module
 
 must only panic explicitly
 
-part segments, corners, caps, patterns, dashes, meshes, layout, miters, rounding
+part segments, corners, caps, patterns, dashes, rulers, meshes, layout, miters, rounding
 
 import math { ExactSum, pi }
 import vectors { Vec2, vec2 }
@@ -27,6 +27,9 @@ pub type Join = miter | bevel | round
 // The shape of an end. A butt stops at the point, and the others go half a width past it.
 pub type Cap = butt | square | round
 
+// A vertex's `along` or `across` is either in the units of the points, or a fraction.
+pub type Measure = distance | fraction
+
 pub data Style {
   join: Join = :miter,
   start_cap: Cap = :butt,
@@ -38,6 +41,8 @@ pub data Style {
   round_steps: u16 = 16,
   // A closed line runs on to its first point, and has a corner there in place of its caps.
   is_closed: Bool = false,
+  // As a fraction, this runs from 1 on the left edge to -1 on the right, whatever the width.
+  across: Measure = :distance,
 }
 
 // The number in a case is the index of the first point that's at fault.
@@ -234,6 +239,7 @@ fn Mesh.add_ribbon(edit self, ribbon: Ribbon) {
   claim @has_added(old self, ribbon.vertices_until(count), ribbon.faces_until(count, first))
 
   @reserve(ribbon.vertex_count, ribbon.triangle_count)
+  ruler = ribbon.ruler()
   for i, segment in ribbon.segments {
     invariant @has_grown(old self, ribbon.vertices_before(i), ribbon.triangles_before(i))
     invariant @has_added(old self, ribbon.vertices_until(i), ribbon.faces_until(i, first))
@@ -241,20 +247,26 @@ fn Mesh.add_ribbon(edit self, ribbon: Ribbon) {
     // There's room for all that this segment adds. The proof is slow without this.
     prove ribbon.vertices_before(i + 1) <= ribbon.vertex_count
 
-    (start, end) = @add_body(ribbon.start_row(i), ribbon.end_row(i))
-    if ribbon.corner_before(i) is none { @add_cap(:start, segment.start, start, ribbon.style) }
+    (start, end) = @add_body(ribbon.start_row(i), ribbon.end_row(i), ruler)
+    if ribbon.corner_before(i) is none {
+      @add_cap(:start, segment.start, start, ribbon.style, ruler)
+    }
+
     if ribbon.corners[i] is some(corner) {
       @add_joint(
         corner,
         segment.end,
         ribbon.segments[index_after(i, ribbon.segments.size)].start,
         end,
+        ruler,
       )
     } else {
-      @add_cap(:finish, segment.end, end, ribbon.style)
+      @add_cap(:finish, segment.end, end, ribbon.style, ruler)
     }
   }
 }
+
+fn Ribbon.ruler(self) -> Ruler { Ruler { across: @style.across } }
 
 fn Ribbon.corner_before(self, i: Size) -> Corner? {
   require i < @segments.size

@@ -1,7 +1,7 @@
 // Compares meshes with plain polygons: one for each segment, join and cap. The model follows
 // README.md and NOTES.md, works with angles, and calls none of the package's code.
 import math { pi }
-import thick_lines { Cap, Join, Point, Ribbon, Style, Vertex }
+import thick_lines { Cap, Join, Measure, Point, Ribbon, Style, Vertex }
 import ./helpers { area, layers_at, outline, point }
 import ./sketches { Limit, Sketch, Stretch, samples_around, stretches }
 
@@ -61,15 +61,21 @@ fn vertex_of(stretch: Stretch, ahead: F64, across: F64) -> Vertex {
   }
 }
 
-fn body(stretch: Stretch, start: Bend?, end: Bend?) -> Polygon {
+// A vertex that's `side` half widths to the left of the center line.
+fn vertex_beside(stretch: Stretch, ahead: F64, side: F64, width: F64, style: Style) -> Vertex {
+  vertex = vertex_of(stretch, ahead, side * width / 2.0)
+  if style.across is :fraction { Vertex { ..vertex, across: side } } else { vertex }
+}
+
+fn body(stretch: Stretch, start: Bend?, end: Bend?, style: Style) -> Polygon {
   at_start = [-1.0, 1.0].map(side => {
     overhang = start.map(bend => bend.overhang(side)) else 0.0
-    vertex_of(stretch, -overhang, side * stretch.from.width / 2.0)
+    vertex_beside(stretch, -overhang, side, stretch.from.width, style)
   })
 
   at_end = [-1.0, 1.0].map(side => {
     overhang = end.map(bend => bend.overhang(side)) else 0.0
-    vertex_of(stretch, stretch.length + overhang, side * stretch.to.width / 2.0)
+    vertex_beside(stretch, stretch.length + overhang, side, stretch.to.width, style)
   })
 
   (from, to) = (vertex_of(stretch, 0.0, 0.0), vertex_of(stretch, stretch.length, 0.0))
@@ -93,23 +99,25 @@ fn join(bend: Bend) -> Polygon {
       ..center,
       x: center.x + across * angle.cos(),
       y: center.y + across * angle.sin(),
-      across,
+      across: if bend.style.across is :fraction { bend.outside() } else { across },
     }
   })
 }
 
-// The cap extends from `ahead` on its stretch by `reach`, which is negative at the start.
-fn cap(shape: Cap, stretch: Stretch, ahead: F64, reach: F64, round_steps: u16) -> Polygon {
+// The cap extends from `ahead` on its stretch. `way` is -1 at the start, and 1 at the end.
+fn cap(shape: Cap, stretch: Stretch, ahead: F64, way: F64, width: F64, style: Style) -> Polygon {
   rim: List<(F64, F64)> = match shape {
     :butt => []
     :square => [(0.0, 1.0), (1.0, 1.0), (1.0, -1.0), (0.0, -1.0)]
-    :round => List.filled_by(Int(round_steps) + 1, step => {
-      angle = pi * F64(step) / F64(round_steps)
+    :round => List.filled_by(Int(style.round_steps) + 1, step => {
+      angle = pi * F64(step) / F64(style.round_steps)
       (angle.sin(), angle.cos())
     })
   }
 
-  rim.map(((out, aside)) => vertex_of(stretch, ahead + out * reach, aside * reach))
+  rim.map(((out, aside)) => {
+    vertex_beside(stretch, ahead + way * out * width / 2.0, aside, width, style)
+  })
 }
 
 fn bends_of(all: [Stretch], style: Style) -> List<Bend> {
@@ -122,12 +130,12 @@ fn polygons_of(all: [Stretch], style: Style) -> List<Polygon> {
   bends = bends_of(all, style)
   var polygons = bends.map(join)
   for i, stretch in all {
-    polygons.push(body(stretch, bends.get((i - 1).floor_mod(all.size)), bends.get(i)))
+    polygons.push(body(stretch, bends.get((i - 1).floor_mod(all.size)), bends.get(i), style))
   }
 
   if style.is_closed { return polygons }
-  polygons.push(cap(style.start_cap, first, 0.0, -first.from.width / 2.0, style.round_steps))
-  polygons.push(cap(style.end_cap, last, last.length, last.to.width / 2.0, style.round_steps))
+  polygons.push(cap(style.start_cap, first, 0.0, -1.0, first.from.width, style))
+  polygons.push(cap(style.end_cap, last, last.length, 1.0, last.to.width, style))
   polygons
 }
 
@@ -186,6 +194,10 @@ test "a line of one width matches the model" (sketch: Sketch) {
 
 test "a ring matches the model" (sketch: Sketch) {
   expect_model(sketch.points(), Style { ..sketch.style(), is_closed: true })
+}
+
+test "fractions match the model" (sketch: Sketch, is_closed: Bool, across: Measure) {
+  expect_model(sketch.points(), Style { ..sketch.style(), is_closed, across })
 }
 
 test "every corner on a small grid matches the model, as it narrows, widens or jumps" {
