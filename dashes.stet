@@ -33,8 +33,9 @@ pub fn Ribbon.dashed(points: [Point], pattern: Pattern, style: Style = Style {})
   if pairs.all(((_, gap)) => gap == 0.0) { return Ribbon.new(points, style) }
   segments = checked_segments(points, style)
   if segments.is_empty() { return Ribbon.new(points, style) }
-  dashes =
-    Dashes.of(pairs, pattern.offset, style.has_cap()) else return Ribbon.counted(style, [], [])
+  length = length_of(segments)
+  dashes = Dashes.of(pairs, pattern.offset, style.has_cap())
+    else return Ribbon.counted(style, length, [], [])
 
   runs = runs_on(segments, dashes, style.is_closed)
   if not fits_in_mesh(segments, runs, style) { fail Problem.too_many_vertices }
@@ -43,7 +44,7 @@ pub fn Ribbon.dashed(points: [Point], pattern: Pattern, style: Style = Style {})
     if joins[i] { corner_after(parts, i, style) } else { none }
   })
 
-  Ribbon.counted(style, parts, corners)
+  Ribbon.counted(style, length, parts, corners)
 }
 
 spec fn are_in_order(parts: [Segment]) -> Bool {

@@ -2,7 +2,7 @@
 
 part of thick_lines
 
-// A style may ask for `across` as a fraction.
+// A style may ask for `along`, `across` or both as fractions.
 pub data Vertex {
   x: F64,
   y: F64,

@@ -125,6 +125,10 @@ fn segments_between(points: [Point]) -> List<Segment> {
   segments
 }
 
+fn length_of(segments: [Segment]) -> F64 {
+  if segments.last() is some(last) { last.end.along } else { 0.0 }
+}
+
 // Returns none only for a zero offset. The offset is scaled before it's squared, since the square
 // of a tiny one would round to 0.
 fn direction_and_length(offset: Vec2<F64>) -> (Vec2<F64>, F64)? {

@@ -41,6 +41,8 @@ pub data Style {
   round_steps: u16 = 16,
   // A closed line runs on to its first point, and has a corner there in place of its caps.
   is_closed: Bool = false,
+  // As a fraction, this runs from 0 at the start of the whole line to 1 at its end.
+  along: Measure = :distance,
   // As a fraction, this runs from 1 on the left edge to -1 on the right, whatever the width.
   across: Measure = :distance,
 }
@@ -72,6 +74,7 @@ pub type Ribbon {
   // Corner i joins segment i to the next, and the last joins it to the first. Where there's none,
   // the one has an end cap and the other a start cap.
   corners: List<Corner?>,
+  length: F64,  // The whole center line's, with any gaps.
   pub readonly vertex_count: Size,
   pub readonly triangle_count: Size,
 }
@@ -119,7 +122,7 @@ pub fn Ribbon.new(points: [Point], style: Style = Style {}) -> Ribbon fails Prob
   })
 
   proof solid_line_is_limited(corners, style)
-  Ribbon.counted(style, segments, corners)
+  Ribbon.counted(style, length_of(segments), segments, corners)
 }
 
 fn Style.check(self) fails Problem {
@@ -152,13 +155,18 @@ spec fn path_of(points: [Point], style: Style) -> [Point] {
   if style.is_closed and not points.is_empty() { points + [points[0]] } else { points }
 }
 
-fn Ribbon.counted(style: Style, take segments: List<Segment>, take corners: List<Corner?>) -> Ribbon
-    fails Problem {
+fn Ribbon.counted(
+  style: Style,
+  length: F64,
+  take segments: List<Segment>,
+  take corners: List<Corner?>,
+) -> Ribbon fails Problem {
   proved require style.is_valid() and are_corners_of(corners, segments, style)
   claim fails == (vertices_for(corners, style) > max_vertices)
   claim if fails problem { problem is :too_many_vertices }
   claim if succeeds {
     identical(result.style, style)
+      and identical(result.length, length)
       and identical(result.segments, segments)
       and identical(result.corners, corners)
   }
@@ -178,7 +186,7 @@ fn Ribbon.counted(style: Style, take segments: List<Segment>, take corners: List
   }
 
   if vertex_count > max_vertices { fail :too_many_vertices }
-  Ribbon { style, segments, corners, vertex_count, triangle_count }
+  Ribbon { style, segments, corners, length, vertex_count, triangle_count }
 }
 
 // Counts a segment's body, and what comes between it and the next: a joint, or else two caps.
@@ -266,7 +274,9 @@ fn Mesh.add_ribbon(edit self, ribbon: Ribbon) {
   }
 }
 
-fn Ribbon.ruler(self) -> Ruler { Ruler { across: @style.across } }
+fn Ribbon.ruler(self) -> Ruler {
+  Ruler { along: @style.along, across: @style.across, length: @length }
+}
 
 fn Ribbon.corner_before(self, i: Size) -> Corner? {
   require i < @segments.size

@@ -173,7 +173,9 @@ fn expect_model(points: [Point], style: Style) {
   mesh = Ribbon.new(points, style).mesh()
   polygons = polygons_of(all, style)
 
-  vertices = polygons.flat_map(polygon => polygon)
+  unit = if style.along is :fraction { all.sum(stretch => stretch.length) } else { 1.0 }
+  vertices =
+    polygons.flat_map(polygon => polygon.map(at => Vertex { ..at, along: at.along / unit }))
   for vertex in mesh.vertices { expect is_among(vertex, vertices) }
   for vertex in vertices { expect is_among(vertex, mesh.vertices) }
 
@@ -196,8 +198,13 @@ test "a ring matches the model" (sketch: Sketch) {
   expect_model(sketch.points(), Style { ..sketch.style(), is_closed: true })
 }
 
-test "fractions match the model" (sketch: Sketch, is_closed: Bool, across: Measure) {
-  expect_model(sketch.points(), Style { ..sketch.style(), is_closed, across })
+test "fractions match the model" (
+  sketch: Sketch,
+  is_closed: Bool,
+  along: Measure,
+  across: Measure,
+) {
+  expect_model(sketch.points(), Style { ..sketch.style(), is_closed, along, across })
 }
 
 test "every corner on a small grid matches the model, as it narrows, widens or jumps" {

@@ -1,6 +1,6 @@
 // Compares dashed lines with a model that follows README.md. It walks the pattern in whole
 // numbers, and draws each dash as a solid line of its own.
-import thick_lines { Mesh, Pattern, Point, Ribbon, Style }
+import thick_lines { Measure, Mesh, Pattern, Point, Ribbon, Style }
 import ./helpers { area, counts, has_clockwise_triangle, parts, point }
 import ./sketches { Dashing, Sketch, Stretch, stretches }
 
@@ -94,7 +94,9 @@ fn expect_model(points: [Point], dashing: Dashing, style: Style) {
   }
 
   ribbon = Ribbon.dashed(points, dashing.pattern(), style)
-  expect parts(ribbon) == pieces.map(piece => (Int(piece.stretch.segment), piece.from, piece.to))
+  unit = if style.along is :fraction { total } else { 1.0 }
+  expect parts(ribbon)
+    == pieces.map(piece => (Int(piece.stretch.segment), piece.from / unit, piece.to / unit))
 
   alone = dashes.map(dash => drawn(dash, Style { ..style, is_closed: is_solid }))
   var places = alone.flat_map(one => one.0)
@@ -133,6 +135,16 @@ test "each dash is drawn as an open line of its own" (
   is_closed: Bool,
 ) {
   expect_model(staircase(sketch), dashing, Style { ..sketch.style(), is_closed })
+}
+
+test "a dash's fractions are of the whole line, and of its own width" (
+  sketch: Sketch,
+  dashing: Dashing,
+  is_closed: Bool,
+  along: Measure,
+  across: Measure,
+) {
+  expect_model(staircase(sketch), dashing, Style { ..sketch.style(), is_closed, along, across })
 }
 
 test "every short pattern matches the model, at every offset" {

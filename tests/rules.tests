@@ -1,5 +1,5 @@
 // The rules in NOTES.md, tried on lines whose width changes.
-import thick_lines { Cap, Join, Pattern, Point, Ribbon, Style, Vertex, max_magnitude }
+import thick_lines { Cap, Join, Measure, Pattern, Point, Ribbon, Style, Vertex, max_magnitude }
 import ./helpers { counts, has_clockwise_triangle, layers_at, outline, point, vertices_of }
 
 type Small = Int where 0 <= it <= 8
@@ -133,6 +133,22 @@ test "extreme numbers give a finite mesh of the quoted size" (
   is_closed: Bool,
 ) {
   style = Style { ..style_of(sketch, max(extremes[limit], 1.0)), is_closed }
+  expect_finite_and_counted(Ribbon.new(extreme_points(sketch), style))
+}
+
+test "extreme numbers give finite fractions" (
+  sketch: Sketch,
+  limit: Small,
+  is_closed: Bool,
+  across: Measure,
+) {
+  style = Style {
+    ..style_of(sketch, max(extremes[limit], 1.0)),
+    is_closed,
+    along: :fraction,
+    across,
+  }
+
   expect_finite_and_counted(Ribbon.new(extreme_points(sketch), style))
 }
 
