@@ -23,7 +23,14 @@ fn Style.cap_triangles(self, end: End) -> Int {
   if @cap_at(end) is :butt { 0 } else { @cap_vertices(end) + 1 }
 }
 
-fn Mesh.add_cap(edit self, end: End, section: Section, row: Row<u32>, style: Style, ruler: Ruler) {
+inline fn Mesh.add_cap(
+  edit self,
+  end: End,
+  section: Section,
+  row: Row<u32>,
+  style: Style,
+  ruler: Ruler,
+) {
   proved require style.round_steps >= 2 and @has_room(style.cap_vertices(end)) and @has_row(row)
   proved require is_row_around(row, row.center)
   claim @has_grown(old self, style.cap_vertices(end), style.cap_triangles(end))

@@ -247,7 +247,22 @@ fn Mesh.add_ribbon(edit self, ribbon: Ribbon) {
   claim @has_added(old self, ribbon.vertices_until(count), ribbon.faces_until(count, first))
 
   @reserve(ribbon.vertex_count, ribbon.triangle_count)
-  ruler = ribbon.ruler()
+
+  // A constant ruler gives a plain line its own copy of the loop, with no test at each vertex.
+  if ribbon.style.along is :distance and ribbon.style.across is :distance {
+    @add_segments(ribbon, Ruler { along: :distance, across: :distance, length: ribbon.length })
+  } else {
+    @add_segments(ribbon, ribbon.ruler())
+  }
+}
+
+inline fn Mesh.add_segments(edit self, ribbon: Ribbon, ruler: Ruler) {
+  proved require @has_room(ribbon.vertex_count) and identical(ruler, ribbon.ruler())
+  claim @has_grown(old self, ribbon.vertex_count, ribbon.triangle_count)
+  spec first = old @vertices.size
+  spec count = ribbon.segments.size
+  claim @has_added(old self, ribbon.vertices_until(count), ribbon.faces_until(count, first))
+
   for i, segment in ribbon.segments {
     invariant @has_grown(old self, ribbon.vertices_before(i), ribbon.triangles_before(i))
     invariant @has_added(old self, ribbon.vertices_until(i), ribbon.faces_until(i, first))
