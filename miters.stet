@@ -120,13 +120,20 @@ proof fn corner_is_drawn(ribbon: Ribbon, i: Int) {
   segment_is_in_place(ribbon, i, count)
   segment_is_in_place(ribbon, ribbon.next(i), count)
   corner = ribbon.corners[i] else return
+  ruler = ribbon.ruler()
   (before, after) = (ribbon.segments[i].end, ribbon.segments[ribbon.next(i)].start)
   (center, start) = (ribbon.vertices_before(i) + 4, ribbon.vertices_before(ribbon.next(i)) + 1)
   (side, next) = (corner.outside, ribbon.vertices_before(i + 1))
 
   // The two outer vertices are the ones that the corner's rows were built with.
-  prove identical(vertices[side.index_from(center)], corner.row_before(before).on(side))
-  prove identical(vertices[side.index_from(start)], corner.row_after(before, after).on(side))
+  prove identical(
+    vertices[side.index_from(center)],
+    ruler.measured(corner.row_before(before).on(side), side.sign),
+  )
+  prove identical(
+    vertices[side.index_from(start)],
+    ruler.measured(corner.row_after(before, after).on(side), side.sign),
+  )
   prove ribbon.faces_after_body(i) == corner.joint.steps()
   prove if corner.joint is :bevel {
     vertices[next - 1].is_with(after.edge_vertex(side, 0.0))
@@ -147,11 +154,18 @@ proof fn inside_is_drawn(ribbon: Ribbon, i: Int) {
   segment_is_in_place(ribbon, i, count)
   segment_is_in_place(ribbon, ribbon.next(i), count)
   corner = ribbon.corners[i] else return
+  ruler = ribbon.ruler()
   (before, after) = (ribbon.segments[i].end, ribbon.segments[ribbon.next(i)].start)
   (center, start) = (ribbon.vertices_before(i) + 4, ribbon.vertices_before(ribbon.next(i)) + 1)
   side: Side = if corner.outside is :left { :right } else { :left }
-  prove identical(vertices[side.index_from(center)], corner.row_before(before).on(side))
-  prove identical(vertices[side.index_from(start)], corner.row_after(before, after).on(side))
+  prove identical(
+    vertices[side.index_from(center)],
+    ruler.measured(corner.row_before(before).on(side), side.sign),
+  )
+  prove identical(
+    vertices[side.index_from(start)],
+    ruler.measured(corner.row_after(before, after).on(side), side.sign),
+  )
   square_end_is_within(before, side)
   square_end_is_within(after, side)
 
