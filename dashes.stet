@@ -27,6 +27,11 @@ pub fn Ribbon.dashed(points: [Point], pattern: Pattern, style: Style = Style {})
     every piece in result.segments { piece.is_on(path) }
   }
 
+  // Its length is the whole line's, with the gaps.
+  claim if succeeds {
+    result.length == length_of(segments_of(points, style.is_closed))
+  }
+
   style.check()
   pattern.check()
   pairs = pattern.pairs()
@@ -153,7 +158,9 @@ fn cut(segments: [Segment], runs: [Run], dashes: Dashes) -> (List<Segment>, List
 spec fn are_cut_from(parts: [Segment], segments: [Segment]) -> Bool {
   every piece in parts {
     any whole in segments {
-      whole.has_section(piece.start) and whole.has_section(piece.end)
+      whole.has_section(piece.start)
+        and whole.has_section(piece.end)
+        and piece.end.along <= whole.end.along
     }
   }
 }

@@ -98,14 +98,14 @@ spec fn spans(direction: Vec2<F64>, length: F64, offset: Vec2<F64>) -> Bool {
 fn segments_between(points: [Point]) -> List<Segment> {
   proved require every point in points { point.is_valid() }
   claim result.size <= max(points.size - 1, 0)
-  claim are_segments_of(result, points)
+  claim are_segments_of(result, points) and has_true_length(result)
 
   var segments = List<Segment>(), along = 0.0
   segments.reserve(max(points.size - 1, 0))
   for next in 1..points.size {
     invariant 0.0 <= along <= max_along and segments.size < next
     invariant indexes_of(segments) == moves_before(next - 1, points)
-    invariant is_chain_on(segments, points)
+    invariant is_chain_on(segments, points) and has_true_length(segments)
     invariant if segments.last() is some(last) {
       last.end.center == points[next - 1].position() and last.end.along == along
     } else {
@@ -129,12 +129,22 @@ fn length_of(segments: [Segment]) -> F64 {
   if segments.last() is some(last) { last.end.along } else { 0.0 }
 }
 
+spec fn are_within(segments: [Segment], length: F64) -> Bool {
+  0.0 <= length <= max_along and every segment in segments { segment.end.along <= length }
+}
+
+// No segment ends past the last, and that one ends past 0.
+spec fn has_true_length(segments: [Segment]) -> Bool {
+  last = segments.last() else return true
+  last.end.along > 0.0 and are_within(segments, last.end.along)
+}
+
 // Returns none only for a zero offset. The offset is scaled before it's squared, since the square
 // of a tiny one would round to 0.
 fn direction_and_length(offset: Vec2<F64>) -> (Vec2<F64>, F64)? {
   proved require offset.x.abs() <= 2.001e19 and offset.y.abs() <= 2.001e19
   claim if result is some((direction, length)) {
-    is_unit(direction) and 0.0 <= length <= max_length and spans(direction, length, offset)
+    is_unit(direction) and 0.0 < length <= max_length and spans(direction, length, offset)
   }
 
   claim (result is none) == (offset.x == 0.0 and offset.y == 0.0)

@@ -6,7 +6,7 @@ pub module
 
 must only panic explicitly
 
-part segments, corners, caps, patterns, dashes, rulers, meshes, layout, miters, rounding
+part segments, corners, caps, patterns, dashes, rulers, meshes, layout, miters, fractions, rounding
 
 import math { ExactSum, pi }
 import vectors { Vec2, vec2 }
@@ -80,6 +80,7 @@ pub type Ribbon {
 }
   claim @style.is_valid()
   claim are_corners_of(@corners, @segments, @style)
+  claim are_within(@segments, @length)
   claim @vertex_count <= max_vertices
   claim @has_true_counts()
 
@@ -106,6 +107,15 @@ pub fn Ribbon.new(points: [Point], style: Style = Style {}) -> Ribbon fails Prob
     every i, corner in result.corners {
       (corner is not none) == (i + 1 < result.corners.size or (style.is_closed and moves))
     }
+  }
+
+  // Its length is where its last segment ends, which is past 0 just if it moves.
+  claim if succeeds {
+    result.length == length_of(result.segments) and (result.length > 0.0) == moves
+  }
+
+  claim if succeeds {
+    result.length == length_of(segments_of(points, style.is_closed))
   }
 
   style.check()
@@ -135,6 +145,10 @@ fn checked_segments(points: [Point], style: Style) -> List<Segment> fails Proble
   claim succeeds == every point in points { point.is_valid() }
   claim if fails problem { problem.is_first_in(points, style) }
   claim if succeeds {
+    identical(result, segments_of(points, style.is_closed)) and has_true_length(result)
+  }
+
+  claim if succeeds {
     result.size <= points.size and are_segments_of(result, path_of(points, style))
   }
 
@@ -143,7 +157,13 @@ fn checked_segments(points: [Point], style: Style) -> List<Segment> fails Proble
     if not point.has_valid_width() { fail :bad_width(index) }
   }
 
-  if style.is_closed {
+  segments_of(points, style.is_closed)
+}
+
+fn segments_of(points: [Point], is_closed: Bool) -> List<Segment> {
+  proved require every point in points { point.is_valid() }
+
+  if is_closed {
     segments_between(points + points.first_items(1))
   } else {
     segments_between(points)
@@ -162,6 +182,7 @@ fn Ribbon.counted(
   take corners: List<Corner?>,
 ) -> Ribbon fails Problem {
   proved require style.is_valid() and are_corners_of(corners, segments, style)
+  proved require are_within(segments, length)
   claim fails == (vertices_for(corners, style) > max_vertices)
   claim if fails problem { problem is :too_many_vertices }
   claim if succeeds {
@@ -215,6 +236,10 @@ pub fn Ribbon.mesh(self) -> Mesh {
 
   claim every i in 0..@corners.size { @is_inside_drawn(i, result.vertices) } by {
     inside_is_drawn(self, i)
+  }
+
+  claim every i in 0..@segments.size { @has_true_fractions(i, result.vertices) } by {
+    fractions_are_true(self, i)
   }
 
   var mesh = Mesh.new()
