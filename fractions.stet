@@ -99,3 +99,66 @@ proof fn whole_is_one(length: F64) {
   require 0.0 < length <= max_along
   claim length / length == 1.0
 }
+
+// A fraction changes that one number alone, in the mesh of any segments and corners. That
+// `Ribbon.new` and `Ribbon.dashed` choose the same ones with or without it is only tested.
+pub proof fn fractions_change_nothing_else(asked: Ribbon, plain: Ribbon) {
+  require asked.has_shape_of(plain)
+  claim asked.vertex_count == plain.vertex_count and asked.triangle_count == plain.triangle_count
+  claim if asked.mesh() returns after and plain.mesh() returns before {
+    asked.remeasures(after.vertices, before.vertices) and after.faces() == before.faces()
+  }
+
+  counts_are_kept(asked.corners, asked.style)
+  shape_is_kept(asked, plain, asked.segments.size)
+}
+
+spec fn Style.with_distances(self) -> Style {
+  Style { ..self, along: :distance, across: :distance }
+}
+
+spec fn Ribbon.has_shape_of(self, plain: Ribbon) -> Bool {
+  identical(plain.style, @style.with_distances())
+    and identical(@segments, plain.segments)
+    and identical(@corners, plain.corners)
+}
+
+spec fn Ribbon.remeasures(self, vertices: [Vertex], plain: [Vertex]) -> Bool {
+  vertices.size == plain.size and every j, vertex in vertices { @is_remeasured(vertex, plain[j]) }
+}
+
+spec fn Ribbon.is_remeasured(self, vertex: Vertex, plain: Vertex) -> Bool {
+  identical((vertex.x, vertex.y, vertex.segment), (plain.x, plain.y, plain.segment))
+    and (@style.across is :fraction or identical(vertex.across, plain.across))
+    and match @style.along {
+      :distance => identical(vertex.along, plain.along)
+      :fraction => identical(vertex.along, fraction_of(plain.along, @length))
+    }
+}
+
+proof fn shape_is_kept(asked: Ribbon, plain: Ribbon, done: Int) {
+  require asked.has_shape_of(plain), 0 <= done <= asked.segments.size
+  decreases done
+  claim asked.remeasures(asked.vertices_until(done), plain.vertices_until(done))
+  claim asked.faces_until(done, 0) == plain.faces_until(done, 0)
+
+  if done == 0 { return }
+  shape_is_kept(asked, plain, done - 1)
+  counts_are_kept(asked.corners, asked.style)
+  counts_are_kept(asked.corners[..done - 1], asked.style)
+  segment_is_kept(asked, plain, done - 1, asked.vertices_before(done - 1))
+}
+
+proof fn segment_is_kept(asked: Ribbon, plain: Ribbon, i: Int, first: Int) {
+  require asked.has_shape_of(plain), 0 <= i < asked.segments.size
+  claim asked.remeasures(asked.vertices_at(i), plain.vertices_at(i))
+  claim asked.faces_at(i, first) == plain.faces_at(i, first)
+}
+
+proof fn counts_are_kept(corners: [Corner?], style: Style) {
+  decreases corners.size
+  claim vertices_for(corners, style) == vertices_for(corners, style.with_distances())
+  claim triangles_for(corners, style) == triangles_for(corners, style.with_distances())
+
+  if not corners.is_empty() { counts_are_kept(corners[..corners.size - 1], style) }
+}

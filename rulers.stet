@@ -23,5 +23,8 @@ fn Ruler.measured(self, vertex: Vertex, side: F64) -> Vertex {
 // A mesh has to be finite even if its line has no length, or is tiny beside its caps. Multiplying
 // by a reciprocal wouldn't always give exactly 1 at the end.
 fn fraction_of(along: F64, length: F64) -> F64 {
+  claim if length == 0.0 { result == 0.0 }
+  claim if length > 0.0 and (along / length).abs() <= 3e38 { result == along / length }
+
   if length > 0.0 { (along / length).clamp(-max_fraction, max_fraction) } else { 0.0 }
 }
