@@ -1,5 +1,5 @@
 # thick_lines
-A Stet package that turns a polyline, with a width at each point, into triangles. It has miter, bevel and round joins, and butt, square and round caps. A line can be closed, dashed or both. Each vertex carries distances for texturing.
+A Stet package that turns a polyline, with a width at each point, into triangles. It has miter, bevel and round joins, and butt, square and round caps. A line can be closed, dashed or both. Each vertex carries distances for texturing, or fractions if you ask.
 
 Add it to a program with `stet add PATH/TO/THIS/FOLDER local/thick_lines`.
 
@@ -37,6 +37,7 @@ demo/main.stet does that, and draws every join and cap, with rings and dashes. B
 | `miter_limit` | 4 | How far a miter's tip may be from its point, in half widths, as in SVG. A sharper corner is beveled |
 | `round_steps` | 16 | The triangles in half a circle, from 2 to 65,535 |
 | `is_closed` | `false` | Whether the line is a ring |
+| `along`, `across` | `:distance` | Whether a vertex gives that number as a `:distance` or a `:fraction` |
 
 `Ribbon.new` fails with a `Problem` unless coordinates are within ±1e19, widths are from 0 to 1e19, the miter limit is from 1 to 1e19, and there are at least 2 round steps. It and `Mesh.add` also fail if a mesh would have more than 2^32 vertices, since indexes are u32s.
 
@@ -68,7 +69,7 @@ A million dashes take about 0.1 s. Their ribbon takes about 170 bytes for each, 
 | `along` | Its distance along the center line from the first point. It's negative in a cap that reaches back past that |
 | `across` | Its distance from the center line, positive on the left |
 
-- Distances are in the units of your points, and are measured square to the vertex's own segment, so a texture isn't skewed. That makes `along` jump at the seam of a corner. In a bevel or a round join, they're measured from the corner's point.
+- Unless you ask for fractions, distances are in the units of your points, and are measured square to the vertex's own segment, so a texture isn't skewed. That makes `along` jump at the seam of a corner. In a bevel or a round join, they're measured from the corner's point.
 - Triangles run counterclockwise, and left is left, when y points up. Some have no area, as at a width of 0.
 - The inside of a corner is trimmed, so that a translucent line isn't darker there. Segments overlap instead if the trim would take more than half of one, and wherever the line crosses itself.
 - Beside a corner, a segment that tapers is narrower or wider than a plain trapezoid, and most of all where it's short and the corner is sharp. Its edges run straight to a tip and a trim that are placed by the corner's width alone. Bevel and round joins keep the outer edge true.
@@ -77,6 +78,19 @@ A million dashes take about 0.1 s. Their ribbon takes about 170 bytes for each, 
 - A line that never moves is a dot, made of its caps at its greatest width, closed or not and whatever the pattern.
 
 A million points take about 0.2 s, and give 6 or 7 million vertices of 40 bytes each. Round joins at sharp corners can triple both.
+
+## Fractions
+```stet
+stroke = Ribbon.new(points, Style { across: :fraction })  // A brush texture fits from edge to edge.
+route = Ribbon.new(points, Style { along: :fraction })    // A gradient runs from end to end.
+```
+
+Ask for either or both. Nothing else about the mesh changes, and in a mesh of several lines, each goes by its own length and style.
+- `along` is divided by the length of the whole center line, or a ring's perimeter, so the center runs from exactly 0 to exactly 1. A cap, a tip or a trim may be below 0 or above 1.
+- A dashed line is measured whole, with its gaps. Its pattern stays in the units of your points.
+- A line that never moves is 0 along all over. If a line is so tiny beside its width that a fraction would pass ±3e38, it stops there.
+- `across` is divided by half the width at the point, or the dash's end, that the vertex is built around. It's exactly 1 on the left edge, 0 on the center line and -1 on the right edge, even at a width of 0.
+- A tip, a trim and the whole rim of a bevel or a round join are on their edges, even where the width jumps. A round cap's rim passes through the values between.
 
 ## What's proved
 These cover rings and dashes too. On a dashed line, the rules for corners are proved wherever two parts are joined. Which parts are joined is only tested.
@@ -90,6 +104,9 @@ These cover rings and dashes too. On a dashed line, the rules for corners are pr
 - With bevel joins, every turn is beveled: both outer edges end square, and one triangle joins them. With round joins, they end square, and at least one triangle is added.
 - With miter joins, a turn is beveled if it exceeds the limit or the width jumps. Any other has one tip and no more triangles. A turn whose cosine is within 1e-13 of the sharpest allowed may get either, though never a spike. With a limit in the millions, that takes in every corner that exceeds it, except for a reversal.
 - A reversal never gets a miter, whatever the limit. That's proved where two segments' directions are opposite to within 1e-15 radians. That rounding keeps a reversal so close is only tested.
+- Given the same segments and corners, a fraction changes only its own number: positions, segments, triangles and counts are the same. That it changes no choice of segments or corners, and no refusal, is only tested.
+- As a fraction, `along` is the distance divided by the whole line's length, gaps included, wherever that's within ±3e38. On the center line it's from 0 to 1, and a solid line that moves starts at exactly 0 and ends at exactly 1.
+- As a fraction, `across` is exactly 1, 0 and -1 at each end of a segment or a dash, tips and trims included. A join's rim is exactly on its outer edge, and no vertex is past 1 or -1. A cap's values within that range are only tested.
 - A number that's out of range is refused, and so is a pattern of only zeros. The failure names the first thing that's wrong. Good input can only be refused for too many vertices, and `Ribbon.new` never refuses a good line if it has up to 195 million points with the default `round_steps`, or 65,000 with any.
 
 The proofs about corners stop at how far a vertex may be from its point, and which vertices are joined. They place a square end or a trim by the code's own formula, and don't say that a tip or a trim is where the edges really cross. They say nothing of the shape or the size of a round join, a cap or a dot.
@@ -97,11 +114,12 @@ The proofs about corners stop at how far a vertex may be from its point, and whi
 Apart from running out of memory, its own code can panic only if that check on sines and cosines fails, or a like one on a corner's angle.
 
 ## What's only tested
-The rest of the shape, and each vertex's `segment`, `along` and `across`. The generated lines are mostly on a small grid, with many repeats, reversals and jumps in width.
+The rest of the shape, and each vertex's `segment` and its distances along and across. The generated lines are mostly on a small grid, with many repeats, reversals and jumps in width.
 - Lines that taper, lines of one width and rings are compared with a model that has a polygon for each segment, join and cap. They have to have its vertices and its area, and cover each sampled place as many times as it does. At a tapered corner, the model follows the choice in NOTES.md.
 - Without that choice, a line of one width is compared with a plain stroke, and a line that tapers is checked to be no thinner than its narrowest point.
 - No triangle is folded over, and the two sides of each seam match bit for bit, so there's no crack.
 - That every dash is drawn, and no gap. Dashed lines and rings are compared with a model that walks the pattern in whole numbers, and draws each dash as a solid line. Examples test for drift over a million dashes, and try huge offsets and very uneven lengths.
+- Both models are also run with fractions, and meshes with and without them are compared vertex by vertex. Examples try widths of 0, dots and tiny lines.
 - That a pattern is refused just when its mesh would be too large, and that a fine or a long pattern is quick.
 - Exact reversals, in any direction and at many scales, end flat or in half a circle.
 - Examples test dots, very slight turns, and miters up to 1e15 half widths long.
