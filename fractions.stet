@@ -56,10 +56,11 @@ proof fn edges_are_measured(ribbon: Ribbon, i: Int) {
   claim ribbon.is_edge_to_edge(i, ribbon.vertices_at(i))
 
   (segment, style, ruler) = (ribbon.segments[i], ribbon.style, ribbon.ruler())
+
+  // After its body, a segment has only caps and a join.
   cap_is_between_edges(style, :start, segment.start, ruler)
-  cap_is_between_edges(style, :finish, segment.end, ruler)
+  cap_is_between_edges(style, :finish, segment.end, ruler)  // This mirrors the start.
   if ribbon.corners[i] is some(corner) {
-    prove corner.suits(segment, ribbon.segments[ribbon.next(i)], style)
     rim_is_on_edge(corner, segment.end, ribbon.segments[ribbon.next(i)].start, ruler)
   }
 }
@@ -109,7 +110,6 @@ pub proof fn fractions_change_nothing_else(asked: Ribbon, plain: Ribbon) {
     asked.remeasures(after.vertices, before.vertices) and after.faces() == before.faces()
   }
 
-  counts_are_kept(asked.corners, asked.style)
   shape_is_kept(asked, plain, asked.segments.size)
 }
 
@@ -144,8 +144,6 @@ proof fn shape_is_kept(asked: Ribbon, plain: Ribbon, done: Int) {
 
   if done == 0 { return }
   shape_is_kept(asked, plain, done - 1)
-  counts_are_kept(asked.corners, asked.style)
-  counts_are_kept(asked.corners[..done - 1], asked.style)
   segment_is_kept(asked, plain, done - 1, asked.vertices_before(done - 1))
 }
 
@@ -153,12 +151,4 @@ proof fn segment_is_kept(asked: Ribbon, plain: Ribbon, i: Int, first: Int) {
   require asked.has_shape_of(plain), 0 <= i < asked.segments.size
   claim asked.remeasures(asked.vertices_at(i), plain.vertices_at(i))
   claim asked.faces_at(i, first) == plain.faces_at(i, first)
-}
-
-proof fn counts_are_kept(corners: [Corner?], style: Style) {
-  decreases corners.size
-  claim vertices_for(corners, style) == vertices_for(corners, style.with_distances())
-  claim triangles_for(corners, style) == triangles_for(corners, style.with_distances())
-
-  if not corners.is_empty() { counts_are_kept(corners[..corners.size - 1], style) }
 }
