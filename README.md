@@ -93,28 +93,45 @@ Ask for either or both. Nothing else about the mesh changes, and in a mesh of se
 - A tip, a trim and the whole rim of a bevel or a round join are on their edges, even where the width jumps. A round cap's rim passes through the values between.
 
 ## What's proved
-These cover rings and dashes too. On a dashed line, the rules for corners are proved wherever two parts are joined. Which parts are joined is only tested.
+These cover rings and dashes too, unless they name `Ribbon.new`. [Where the proofs stop](#where-the-proofs-stop) has the gaps that they share.
+
+### Buffers and refusals
 - The quoted counts are exactly the numbers of vertices and triangles that `mesh` builds, or `add` adds.
 - Every triangle's indexes refer to vertices that exist.
 - Every number in a mesh is finite, even as a 32-bit float. That rests on sines and cosines being from -1 to 1, which is checked on every call.
+- Apart from running out of memory, the package's own code can panic only if that check fails, or one that a turn is at most half a circle.
 - `add` keeps every vertex and triangle that the mesh had, and adds just those that `mesh` would build, renumbered. If it fails, nothing changes. `reserve` changes nothing, and `clear` leaves nothing.
-- A line from `Ribbon.new` that moves has one segment for each move from a point to the next, in order, with those points' positions and widths. A segment's direction and length lead from one point to the other, to within 1e-14 of its length plus 1e-30. Each is joined to the next, and the last is joined to the first just if the line is closed.
-- A dashed line's parts are in order of `along`, and never overlap in it, so no stretch is drawn twice. Each has the number and the direction of one of your segments, and its ends are between that segment's points in x, in y and in width.
-- No edge makes a spike at a corner. The two outer edges either end square, within their own half widths of the point, or share a tip that's within the limit times half the width. The inner edges end square too, or are cut back by no more than half of either segment. For rounding, a distance is allowed a billionth of itself, 1e-15 of the point's coordinates, and 1e-30.
+- A number that's out of range is refused, and so is a pattern of only zeros. The failure names the first thing that's wrong.
+- Good input can only be refused for too many vertices. `Ribbon.new` always accepts up to 195 million points with the default `round_steps`, or 65,000 with any. That `Ribbon.dashed` accepts what fits is only tested.
+
+### Following your line
+- `Ribbon.new` makes one segment for each move from a point to the next, in order, with those points' positions and widths. A segment's direction and length lead from one point to the other.
+- It joins each segment to the next, and the last to the first on a ring, but not on an open line.
+- A dashed line is made of *parts*: a part is as much of a dash as lies on one segment. Each has its segment's number and direction, and its ends are between that segment's points in x, in y and in width.
+- No stretch is drawn twice, going by `along`: the parts' ranges of `along` are in order, and never overlap.
+
+### Corners
+An edge *ends square* if it stops level with the corner's point, as it would at a butt cap.
+- No edge makes a spike. The two outer edges either end square, within their own half widths of the point, or share a tip that's within the miter limit times half the width.
+- The inner edges end square, or are trimmed by no more than half of either segment. On a dashed line, the size of a trim is only tested.
 - With bevel joins, every turn is beveled: both outer edges end square, and one triangle joins them. With round joins, they end square, and at least one triangle is added.
-- With miter joins, a turn is beveled if it exceeds the limit or the width jumps. Any other has one tip and no more triangles. A turn whose cosine is within 1e-13 of the sharpest allowed may get either, though never a spike. With a limit in the millions, that takes in every corner that exceeds it, except for a reversal.
-- A reversal never gets a miter, whatever the limit. That's proved where two segments' directions are opposite to within 1e-15 radians. That rounding keeps a reversal so close is only tested.
+- With miter joins, a turn is beveled if it exceeds the limit or the width jumps. Any other has one tip and no more triangles.
+- A reversal never gets a miter, whatever the limit.
+
+### Fractions
 - Given the same segments and corners, a fraction changes only its own number: positions, segments, triangles and counts are the same. That it changes no choice of segments or corners, and no refusal, is only tested.
-- As a fraction, `along` is the distance divided by the whole line's length, gaps included, wherever that's within ±3e38. On the center line it's from 0 to 1, and a solid line that moves starts at exactly 0 and ends at exactly 1.
-- As a fraction, `across` is exactly 1, 0 and -1 at each end of a segment or a dash, tips and trims included. A join's rim is exactly on its outer edge, and no vertex is past 1 or -1. A cap's values within that range are only tested.
-- A number that's out of range is refused, and so is a pattern of only zeros. The failure names the first thing that's wrong. Good input can only be refused for too many vertices, and `Ribbon.new` never refuses a good line if it has up to 195 million points with the default `round_steps`, or 65,000 with any.
+- `along` is the distance divided by one length for the whole line, wherever that's within ±3e38. It's from 0 to 1 between the ends of the center line, and a line from `Ribbon.new` starts at exactly 0.
+- A line from `Ribbon.new` that moves ends at exactly 1 along, if that length is the line's own. The proof takes the length from the code, and measuring it is only tested.
+- `across` is exactly 1, 0 and -1 at each end of a segment or a part, tips and trims included. On a join's rim it's exactly the outer edge's 1 or -1. It's never past 1 or -1, but a cap's values within that range are only tested.
 
-The proofs about corners stop at how far a vertex may be from its point, and which vertices are joined. They place a square end or a trim by the code's own formula, and don't say that a tip or a trim is where the edges really cross. They say nothing of the shape or the size of a round join, a cap or a dot.
-
-Apart from running out of memory, its own code can panic only if that check on sines and cosines fails, or a like one on a corner's angle.
+### Where the proofs stop
+- **That a vertex is in the right place is only tested.** The proofs limit how far an edge reaches at a corner, and say which vertices are joined. They place a square end or a trim by the code's own formula, and don't say that a tip or a trim is where the edges really cross. Nor do they say where the ends of a line or a dash are drawn, or what shape or size a round join, a cap or a dot has.
+- **That the dashes follow your pattern is only tested.** That takes in which parts there are, which are joined, and whether each lies where its `along` says. The rules for corners are proved wherever two parts are joined.
+- **Rounding can decide a corner.** A turn whose cosine is within 1e-13 of the sharpest allowed may get a miter or a bevel, though never a spike. With a limit in the millions, that's every corner that exceeds it, except a reversal. A reversal here is two directions that are opposite to within 1e-15 radians. That rounding keeps a true reversal so close is only tested.
+- **Distances allow for rounding.** At a corner, one may be over by a billionth of itself, plus 1e-15 of the point's coordinates. A segment may miss its point by 1e-14 of its length. Each is allowed 1e-30 more.
 
 ## What's only tested
-The rest of the shape, and each vertex's `segment` and its distances along and across. The generated lines are mostly on a small grid, with many repeats, reversals and jumps in width.
+The gaps above, the rest of the shape, and each vertex's `segment` and its distances along and across. The generated lines are mostly on a small grid, with many repeats, reversals and jumps in width.
 - Lines that taper, lines of one width and rings are compared with a model that has a polygon for each segment, join and cap. They have to have its vertices and its area, and cover each sampled place as many times as it does. At a tapered corner, the model follows the choice in NOTES.md.
 - Without that choice, a line of one width is compared with a plain stroke, and a line that tapers is checked to be no thinner than its narrowest point.
 - No triangle is folded over, and the two sides of each seam match bit for bit, so there's no crack.
