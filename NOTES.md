@@ -1,8 +1,7 @@
 # Notes
 
 ## Open questions about the spec
-- **What fraction of a line that never moves is `along`?** Its length is 0, so the ticket's division is undefined, against rule 2. Every vertex of its dot is 0 along, caps included.
-- **What if a fraction is too large for a 32-bit float?** A cap or a tip can reach more than 3e38 times the length of a tiny line. Rule 2 rules out an infinity, and rule 9 a refusal, so such an `along` stops at 3e38 or -3e38.
+None.
 
 ## Rules that must always hold
 1. A corner whose miter exceeds the limit is beveled, so my line never has a spike.
