@@ -1,6 +1,7 @@
 // Points that nearly repeat, as ordinary arithmetic makes them.
-import thick_lines { Ribbon, Style }
-import ./helpers { capped, counts, has_vertex_at, line, parts, point }
+import thick_lines { Measure, Pattern, Point, Ribbon, Style }
+import ./helpers { capped, counts, has_vertex_at, is_same, line, parts, point }
+import ./sketches { Dashing, Sketch, stretches }
 
 const closed = Style { is_closed: true }
 
@@ -35,4 +36,102 @@ test "a step that's tiny beside only the width, or only the line, is a segment" 
 
   speck = Ribbon.new(line([(0.0, 0.0), (1e-30, 1e-30)]), capped(:square))
   expect has_vertex_at(speck.mesh(), 2.0.sqrt(), 0.0)
+}
+
+type Hairs = Int where -4 <= it <= 4
+data Nudge { x: Hairs, y: Hairs }
+type Nudges = List<Nudge> where 1 <= it.size <= 5
+
+fn nudged(at: Point, nudge: Nudge, hair: F64) -> Point {
+  point(at.x + F64(nudge.x) * hair, at.y + F64(nudge.y) * hair, at.width)
+}
+
+fn distance(a: Point, b: Point) -> F64 { (a.x - b.x).hypot(a.y - b.y) }
+
+test "nudging any line's repeats changes nothing in its mesh" (
+  sketch: Sketch,
+  nudges: Nudges,
+  dashing: Dashing?,
+  is_closed: Bool,
+  along: Measure,
+) {
+  open = sketch.points().map(at => Point { ..at, width: at.width + 0.73 })
+  exact = open + [open[if is_closed { 0 } else { open.size - 1 }]]
+  last_move = stretches(exact).last() else return
+  near = List.filled_by(exact.size, i => {
+    repeats = i > 0 and distance(exact[i - 1], exact[i]) == 0.0
+    closes = is_closed and i > last_move.segment
+    if repeats or closes { nudged(exact[i], nudges[i % nudges.size], 1e-12) } else { exact[i] }
+  })
+
+  style = Style { ..sketch.style(), is_closed, along }
+  pattern = dashing.map(given => given.pattern()) else Pattern {}
+  expect is_same(Ribbon.dashed(near, pattern, style), Ribbon.dashed(exact, pattern, style))
+}
+
+// The broad pen is wider than its line is long.
+table Pen | width: F64 {
+  lifted  | 0.0
+  thin    | 1.0
+  medium  | 2.0
+  broad   | 1000.0
+}
+
+// A few points around one place, whose steps are on both sides of each threshold.
+type Cluster = List<(Nudge, Pen)> where 1 <= it.size <= 5
+
+// No step is within 1% of a threshold, where rounding may decide.
+fn clustered(clusters: (Cluster, Cluster, Cluster), scale: F64) -> List<Point> {
+  [(0.0, clusters.0), (1.5, clusters.1), (0.0, clusters.2)].flat_map(((x, cluster)) => {
+    cluster.map(((nudge, pen)) => {
+      nudged(point(x * scale, 0.0, pen.width * scale), nudge, 0.61e-9 * scale)
+    })
+  })
+}
+
+fn is_repeat(kept: Point, next: Point, path: [Point]) -> Bool {
+  (step, length) = (distance(kept, next), stretches(path).sum(stretch => stretch.length))
+  step == 0.0 or (step < 1e-9 * max(kept.width, next.width) and step < 1e-9 * length)
+}
+
+// The indexes, below `end`, of the points that don't repeat the last one kept.
+fn kept_before(end: Size, path: [Point]) -> List<Int> {
+  var kept: List<Int> = [0]
+  for i in 1..end {
+    if not is_repeat(path[kept[kept.size - 1]], path[i], path) { kept.push(i) }
+  }
+
+  kept
+}
+
+test "a line goes through just the points that don't repeat the last one kept" (
+  clusters: (Cluster, Cluster, Cluster),
+) {
+  points = clustered(clusters, each(1.0, 1e-200, 1e15))
+  kept = kept_before(points.size, points)
+  mesh = Ribbon.new(points, Style { across: :fraction }).mesh()
+  centers = mesh.vertices.filter(vertex => vertex.across == 0.0)
+  expect centers.size == 2 * (kept.size - 1)
+  for i, center in centers {
+    at = points[kept[(i + 1) / 2]]
+    expect (center.x, center.y, center.segment) == (at.x, at.y, kept[i / 2 + 1] - 1)
+  }
+}
+
+test "a ring's end moves onto its first point just if it repeats it" (
+  clusters: (Cluster, Cluster, Cluster),
+) {
+  points = clustered(clusters, each(1.0, 1e-200, 1e15))
+  (first, path) = (points[0], points + [points[0]])
+  end = kept_before(points.size, path).last() else panic("the first point is kept")
+  style = Style { ..closed, across: :fraction }
+  ribbon = Ribbon.new(points, style)
+  start = ribbon.mesh().vertices[1]
+  expect (start.x, start.y) == (first.x, first.y)
+  if is_repeat(points[end], first, path) {
+    exact = points[..end] + points[end..].map(at => Point { ..first, width: at.width })
+    expect is_same(ribbon, Ribbon.new(exact, style))
+  } else {
+    expect segment_numbers(ribbon) == kept_before(path.size, path)[1..].map(i => i - 1)
+  }
 }
