@@ -14,11 +14,13 @@ None.
 8. An open, solid line pays nothing for rings and dashes: its mesh, its speed and the code that asks for it are the same.
 9. Asking for a fraction changes that one number alone. My positions, segments, triangles, counts and refusals stay the same.
 10. If I ask for no fraction, I pay nothing for them: my mesh, its speed, its size and the code that asks for it are the same.
+11. A point that repeats, exactly or nearly, gives the same mesh as an exact repeat.
 
 ## Other rules
 - A tapered corner's tip and trim are put where they would be if both segments had the corner's width, so whether it's beveled depends on its angle alone. With widths of 2, 10 and 2 on segments 10 long, a miter's outer edge passes the middle point at 3.7 instead of 5 if the turn is 90 degrees, and at 2.4 if it's 150.
 - Each segment keeps the widths of its own two points, so a repeated point's width isn't drawn if it belongs to no segment.
-- Only an exact repeat is skipped, even where a ring closes. So a step of 1e-15 is a segment with joins of its own, and if it's the last, the cap faces its way.
+- The last point kept is the first of a run of repeats, so it's that one's width that counts toward a near repeat. The line's length is measured through the points as given, with a ring's closing step. Between two points of width 0, only an exact repeat is skipped.
+- A ring's end takes its own repeats with it onto the first point. They then count as given there, so they may in turn repeat the point before them.
 - A line that ends where it began has two caps, unless its style is closed.
 - A corner that goes exactly straight on adds no triangles, in any style, unless rounding gives its segments slightly different directions. It's then a very slight turn. If the width jumps on a straight run, the two segments share only their center, so their ends line up only to within rounding.
 - A round join uses the fewest steps that are no coarser than `round_steps` makes half a circle, to within a billionth of a step. If the width jumps there, its rim blends from one width to the other.

@@ -74,6 +74,7 @@ A million dashes take about 0.1 s. Their ribbon takes about 170 bytes for each, 
 - The inside of a corner is trimmed, so that a translucent line isn't darker there. Segments overlap instead if the trim would take more than half of one, and wherever the line crosses itself.
 - Beside a corner, a segment that tapers is narrower or wider than a plain trapezoid, and most of all where it's short and the corner is sharp. Its edges run straight to a tip and a trim that are placed by the corner's width alone. Bevel and round joins keep the outer edge true.
 - A repeated point is skipped. If it has another width, the width jumps there, and a miter becomes a bevel.
+- A point also repeats the last one kept if the step between them is shorter than **a billionth** of the wider of the two, and also than a billionth of the whole line's length. It's treated as if you had given it that position exactly, with its own width, and segments keep their numbers. Where a ring closes, the end moves onto the first point. Right at that threshold, rounding may decide.
 - A complete reversal ends flat, or in half a circle if joins are round.
 - A line that never moves is a dot, made of its caps at its greatest width, closed or not and whatever the pattern.
 
@@ -105,6 +106,7 @@ These cover rings and dashes too, unless they name `Ribbon.new`. [Where the proo
 - Good input can only be refused for too many vertices. `Ribbon.new` always accepts up to 195 million points with the default `round_steps`, or 65,000 with any. That `Ribbon.dashed` accepts what fits is only tested.
 
 ### Following your line
+- Making near repeats exact keeps every point's number and width, and the first point's position. It moves no point by more than 4 billionths of the line's greatest width, in x or in y, and moves none if every step is either 0 or over a billionth of that width in x or in y. Just which points repeat is only tested. The rest of these are about the points after that.
 - `Ribbon.new` makes one segment for each move from a point to the next, in order, with those points' positions and widths. A segment's direction and length lead from one point to the other.
 - It joins each segment to the next, and the last to the first on a ring, but not on an open line.
 - A dashed line is made of *parts*: a part is as much of a dash as lies on one segment. Each has its segment's number and direction, and its ends are between that segment's points in x, in y and in width.
@@ -138,5 +140,6 @@ The gaps above, the rest of the shape, and each vertex's `segment` and its dista
 - That every dash is drawn, and no gap. Dashed lines and rings are compared with a model that walks the pattern in whole numbers, and draws each dash as a solid line. Examples test for drift over a million dashes, and try huge offsets and very uneven lengths.
 - Both models are also run with fractions, and meshes with and without them are compared vertex by vertex. Examples try widths of 0, dots and tiny lines.
 - That a pattern is refused just when its mesh would be too large, and that a fine or a long pattern is quick.
+- Nudging a line's repeats changes nothing in its mesh. Clusters of points on both sides of the threshold are compared with a model of which are kept, at three scales.
 - Exact reversals, in any direction and at many scales, end flat or in half a circle.
 - Examples test dots, very slight turns, and miters up to 1e15 half widths long.

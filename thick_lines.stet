@@ -6,7 +6,8 @@ pub module
 
 must only panic explicitly
 
-part segments, corners, caps, patterns, dashes, rulers, meshes, layout, miters, fractions, rounding
+part repeats, segments, corners, caps, patterns, dashes, rulers, meshes
+part layout, miters, fractions, rounding
 
 import math { ExactSum, pi }
 import vectors { Vec2, vec2 }
@@ -163,16 +164,11 @@ fn checked_segments(points: [Point], style: Style) -> List<Segment> fails Proble
 fn segments_of(points: [Point], is_closed: Bool) -> List<Segment> {
   proved require every point in points { point.is_valid() }
 
-  if is_closed {
-    segments_between(points + points.first_items(1))
+  if amended(points, is_closed) is some(path) {
+    segments_between(path)
   } else {
     segments_between(points)
   }
-}
-
-// A closed line has its first point again at the end.
-spec fn path_of(points: [Point], style: Style) -> [Point] {
-  if style.is_closed and not points.is_empty() { points + [points[0]] } else { points }
 }
 
 fn Ribbon.counted(

@@ -1,6 +1,6 @@
 // Points that nearly repeat, as ordinary arithmetic makes them.
 import thick_lines { Measure, Pattern, Point, Ribbon, Style }
-import ./helpers { capped, counts, has_vertex_at, is_same, line, parts, point }
+import ./helpers { capped, counts, has_vertex_at, is_same, line, parts, point, square }
 import ./sketches { Dashing, Sketch, stretches }
 
 const closed = Style { is_closed: true }
@@ -36,6 +36,27 @@ test "a step that's tiny beside only the width, or only the line, is a segment" 
 
   speck = Ribbon.new(line([(0.0, 0.0), (1e-30, 1e-30)]), capped(:square))
   expect has_vertex_at(speck.mesh(), 2.0.sqrt(), 0.0)
+}
+
+test "tiny steps add up to a segment, since each is measured from the last point kept" {
+  points = line([(-10.0, 0.0)] + List.filled_by(7, i => (0.0, 0.9e-9 * F64(i))))
+  expect segment_numbers(Ribbon.new(points)) == [0, 3, 6]
+}
+
+test "a ring that ends on both sides of its start closes once" {
+  points = square() + line([(-1.5e-9, 0.0), (1.5e-9, 0.0)])
+  expect is_same(Ribbon.new(points, closed), Ribbon.new(square(), closed))
+
+  // If those two are thin, the first isn't repeated by the second, wherever that is.
+  thin = square() + [point(-1.5e-9, 0.0, 0.1), point(each(0.0, 1.5e-9), 0.0, 0.1)]
+  expect segment_numbers(Ribbon.new(thin, closed)) == [0, 1, 2, 3, 4]
+}
+
+test "a ring's wide end, once it's on the first point, may repeat the point before it" {
+  corners = square().map(at => Point { ..at, width: 0.1 })
+  ending = [point(-1.5e-9, 0.0, 0.1), point(each(0.0, 1.5e-9), 0.0, 2.0)]
+  exact = ending.map(at => Point { ..at, x: -1.5e-9 })
+  expect is_same(Ribbon.new(corners + ending, closed), Ribbon.new(corners + exact, closed))
 }
 
 type Hairs = Int where -4 <= it <= 4

@@ -21,8 +21,9 @@ test "every reversal has a join on the right, which is flat or half a circle" (
   factors = [stops.0, stops.1, stops.2].map(stop => stop.factor()).sorted()
   if vector == (0, 0) or factors[1] == factors[2] { return }
 
-  // The line goes out to the furthest stop, and back to another.
-  width = (factors[2] - factors[0]) * x.hypot(y)
+  // The line goes out to the furthest stop, and back to another. It's as wide as it's long, unless
+  // that would make the step back a repeat.
+  width = min(factors[2] - factors[0], 9e8 * (factors[2] - factors[1])) * x.hypot(y)
   points = [0, 2, 1].map(i => point(x * factors[i], y * factors[i], width))
   style = Style { join, miter_limit: each(1.0, 4.0, 1e9, 1e16, max_magnitude) }
   mesh = Ribbon.new(each(points, points.reversed()), style).mesh()
