@@ -1,0 +1,54 @@
+// Dots and dashes that miss a corner or the line's end only by rounding.
+import thick_lines { Pattern, Ribbon, Style, Vertex }
+import ./helpers { capped, counts, is_same, line, parts, square }
+
+fn from_origin(x: F64, y: F64, lengths: [F64]) -> Ribbon {
+  Ribbon.dashed(line([(0.0, 0.0), (x, y)]), Pattern { lengths }, capped(:round))
+}
+
+test "a dash that only touches the end leaves no dot there" {
+  (x, y) = each((250.0, 0.0), (70.0, 240.0))
+  ribbon = from_origin(x, y, [5.0, 5.0])
+  expect parts(ribbon).size == 25 and counts(ribbon) == (900, 900)
+}
+
+test "evenly spaced dots have their last, exactly on the end" {
+  slanted = from_origin(20.0, 99.0, [0.0, 1.0])
+  expect parts(slanted).size == 102 and counts(slanted) == (3672, 3672)
+
+  divided = from_origin(100.0, 0.0, [0.0, 100.0 / 11.0])
+  expect parts(divided).size == 12 and counts(divided) == (432, 432)
+  expect divided.mesh().vertices
+    .has(Vertex { x: 100.0, y: 0.0, segment: 0, along: 100.0, across: 0.0 })
+}
+
+test "a dash that stops on a corner sprouts no join" {
+  points = line([(0.0, 0.0), (20.0, 99.0), (120.0, 99.0)])
+  expect counts(Ribbon.dashed(points, Pattern { lengths: [101.0, 200.0] })) == (6, 4)
+}
+
+test "a dash that starts on a corner sprouts no join" {
+  points = line([(0.0, 0.0), (70.0, 240.0), (170.0, 240.0)])
+  ribbon = Ribbon.dashed(points, Pattern { lengths: [100.0, 150.0] })
+  expect counts(ribbon) == (12, 8) and parts(ribbon).map(drawn => drawn.0) == [0, 1]
+}
+
+test "a miss of a millionth is a miss" {
+  short = from_origin(99.999999, 0.0, [0.0, 10.0])
+  expect parts(short).size == 10 and counts(short) == (360, 360)
+
+  long = from_origin(100.000001, 0.0, [5.0, 5.0])
+  expect parts(long).size == 11 and counts(long) == (396, 396)
+}
+
+const round_ring = Style { is_closed: true, start_cap: :round, end_cap: :round }
+
+test "a dash that all but reaches a ring's end closes it" {
+  ribbon = Ribbon.dashed(square(), Pattern { lengths: [40.0 - 1e-13, 5.0] }, round_ring)
+  expect is_same(ribbon, Ribbon.new(square(), round_ring))
+}
+
+test "a ring has one dot where it closes, whichever side of it the dots fall" {
+  pattern = Pattern { lengths: [0.0, 10.0], offset: each(-1e-13, 0.0, 1e-13) }
+  expect counts(Ribbon.dashed(square(), pattern, round_ring)) == (144, 144)
+}
