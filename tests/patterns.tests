@@ -26,6 +26,12 @@ fn spans_of(dashing: Dashing, total: F64) -> List<(F64, F64)> {
   spans
 }
 
+// Where a dash's start or end is drawn.
+fn landed(mark: F64, all: [Stretch]) -> F64 {
+  places = all.map(stretch => stretch.along + stretch.length)
+  places.first_where(place => (mark - place).abs() < 1e-12 * place) else mark
+}
+
 fn pieces_of(all: [Stretch], start: F64, end: F64, total: F64) -> List<Piece> {
   if start == end {
     stretch = all.last_where(later => later.along <= start) else return []
@@ -68,12 +74,14 @@ fn drawn(dash: [Piece], style: Style) -> (List<(F64, F64, F64)>, Mesh) {
   (places, mesh)
 }
 
-fn expect_model(points: [Point], dashing: Dashing, style: Style) {
+// The pattern's lengths and offset are all multiplied by `scale`.
+fn expect_model(points: [Point], dashing: Dashing, style: Style, scale: F64 = 1.0) {
   all = stretches(if style.is_closed { points + [points[0]] } else { points })
   total = all.sum(stretch => stretch.length)
   if all.is_empty() { return }
   shows_dots = (style.start_cap, style.end_cap) != (:butt, :butt)
   var dashes = spans_of(dashing, total)
+    .map(((start, end)) => (landed(start * scale, all), landed(end * scale, all)))
     .map(((start, end)) => pieces_of(all, start, end, total))
     .filter(dash => not dash.is_empty() and (shows_dots or not is_dot(dash)))
 
@@ -93,11 +101,13 @@ fn expect_model(points: [Point], dashing: Dashing, style: Style) {
     }
   }
 
-  ribbon = Ribbon.dashed(points, dashing.pattern(), style)
+  ribbon = Ribbon.dashed(points, dashing.pattern(scale), style)
   unit = if style.along is :fraction { total } else { 1.0 }
   expect parts(ribbon)
     == pieces.map(piece => (Int(piece.stretch.segment), piece.from / unit, piece.to / unit))
 
+  // In a solid line, a sliver of a dash would be a near repeat, so the model can't draw one.
+  if pieces.any(piece => 0.0 < piece.to - piece.from < 1e-6) { return }
   alone = dashes.map(dash => drawn(dash, Style { ..style, is_closed: is_solid }))
   var places = alone.flat_map(one => one.0)
   expect counts(ribbon) == (places.size, alone.sum(one => Int(one.1.triangles.size)))
@@ -145,6 +155,42 @@ test "a dash's fractions are of the whole line, and of its own width" (
   across: Measure,
 ) {
   expect_model(staircase(sketch), dashing, Style { ..sketch.style(), is_closed, along, across })
+}
+
+// Each is about a ninth of a trillionth, and is a power of 2 so that the model doesn't round.
+type Hairs = Int where -12 <= it <= 12
+
+test "a dash that misses a corner or the end by under a trillionth is on it, and no other moves" (
+  sketch: Sketch,
+  dashing: Dashing,
+  is_closed: Bool,
+  hairs: Hairs,
+) {
+  scale = 1.0 + F64(hairs).ldexp(-43)
+  expect_model(staircase(sketch), dashing, Style { ..sketch.style(), is_closed }, scale)
+}
+
+test "turning a line, and changing its units, changes none of its dashes or dots" (
+  sketch: Sketch,
+  dashing: Dashing,
+  is_closed: Bool,
+  degrees: u8,
+) {
+  (points, style) = (staircase(sketch), Style { ..sketch.style(), is_closed })
+  (unit, angle) = (each(1.0, 0.1, 1e-200, 1e15), F64(degrees).to_radians())
+  turned = points.map(at => {
+    (x, y) = (at.x * unit, at.y * unit)
+    point(x * angle.cos() - y * angle.sin(), x * angle.sin() + y * angle.cos(), at.width * unit)
+  })
+
+  // An offset that rounds could miss the line's start, where there's no allowance.
+  unshifted = Dashing { ..dashing, offset: 0 }
+  expected = parts(Ribbon.dashed(points, unshifted.pattern(), style))
+  found = parts(Ribbon.dashed(turned, unshifted.pattern(unit), style))
+  expect found.map(drawn => drawn.0) == expected.map(drawn => drawn.0)
+  for i, (_, from, to) in found {
+    expect (from / unit).is_near(expected[i].1, 1e-12) and (to / unit).is_near(expected[i].2, 1e-12)
+  }
 }
 
 test "every short pattern matches the model, at every offset" {

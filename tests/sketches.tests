@@ -44,8 +44,8 @@ pub type Length = Int where 0 <= it <= 7
 pub type Lengths = List<Length> where it.size <= 6 and it.any(length => length > 0)
 pub data Dashing { lengths: Lengths, offset: i8 }
 
-pub fn Dashing.pattern(self) -> Pattern {
-  Pattern { lengths: @lengths.map(length => F64(length)), offset: F64(@offset) }
+pub fn Dashing.pattern(self, scale: F64 = 1.0) -> Pattern {
+  Pattern { lengths: @lengths.map(length => F64(length) * scale), offset: F64(@offset) * scale }
 }
 
 // A segment that has a length. `along` is the length of the line before it.
