@@ -1,7 +1,8 @@
 # Notes
 
 ## Open questions about the spec
-None.
+- Should the start of a line have an allowance too? A trillionth of the distance along to there is 0, so it has none, even on a ring. With the pattern 0.1, 0.2 and an offset of 0.7, a dash 8e-17 long is left at the start, and round caps make it a dot.
+- Is a trillionth enough on a very long line? A miss is measured by `along`, whose own rounding can pass a trillionth after about 50,000 equal, slanted segments, so a dot at the end can still come or go there. A more exact sum would change the meshes of other lines, which have to stay as they are.
 
 ## Rules that must always hold
 1. A corner whose miter exceeds the limit is beveled, so my line never has a spike.
@@ -30,6 +31,7 @@ None.
 - The style is checked before the points, including fields that it doesn't use. The miter limit comes before the round steps. A `Problem` names the first bad point, and its position before its width.
 - A dot with a gap of 0 between it and a dash, or another dot, is part of that dash or dot. A pattern whose gaps are all 0 is solid.
 - A pattern is laid out by `along`, so it's as precise as that is. `along` is a running sum of the segments' lengths, rounded to about 16 digits at each point. A dash or a gap that's too short to show there still counts, with its vertices and caps.
+- If a ring's first dot is less than a trillionth of the perimeter past its start, a dot on its end is left out, so that the two don't overlap.
 - An offset is taken exactly, however large it is. The lengths are the floats that were given, so 0.1 and 0.2 don't repeat after exactly 0.3.
 - At a width of 0, `across` as a fraction is what it would be at any other width: 1 on the left edge, -1 on the right, and the values between around a round cap. So a texture runs right into a stroke's point.
 - The tip of a round cap is 0 across only to within rounding, as a fraction or as a distance.

@@ -55,7 +55,7 @@ A `Pattern`'s `lengths` are on the center line: dash, gap, dash, gap, repeating 
 - A dash that starts or ends exactly on a corner has no join there. Dashes with a gap of 0 between them are one dash.
 - A dash of length 0 is a dot made of its caps, so two butt caps give nothing. On a corner, it belongs to the later segment. A dot at either end of the line is drawn, but a longer dash that only touches an end isn't.
 - On a ring, a dash that reaches the end is joined to one that leaves the start. Dots aren't joined, and of one at each end, only the first is drawn.
-- Where only rounding decides whether a dash reaches a corner or an end, it may go either way.
+- A dot, or a dash's start or end, is exactly on a corner or on the line's end if it misses by less than **a trillionth** of the distance along to there. That shifts nothing else in the pattern, and the line's start has no such allowance. Right at that threshold, rounding may decide. It may also go either way if a dash, a gap or a segment is itself that short, or after tens of thousands of segments, when `along` can have rounded by that much.
 
 `Ribbon.dashed` fails as `Ribbon.new` does, or with a `PatternProblem` unless each length is from 0 to 1e19, they aren't all 0, and the offset is within ±1e19. The pattern is checked after the style, and before the points. One that's too fine gets `:too_many_vertices` before any dash is made.
 
@@ -128,7 +128,7 @@ An edge *ends square* if it stops level with the corner's point, as it would at 
 
 ### Where the proofs stop
 - **That a vertex is in the right place is only tested.** The proofs limit how far an edge reaches at a corner, and say which vertices are joined. They place a square end or a trim by the code's own formula, and don't say that a tip or a trim is where the edges really cross. Nor do they say where the ends of a line or a dash are drawn, or what shape or size a round join, a cap or a dot has.
-- **That the dashes follow your pattern is only tested.** That takes in which parts there are, which are joined, and whether each lies where its `along` says. The rules for corners are proved wherever two parts are joined.
+- **That the dashes follow your pattern is only tested.** That takes in which parts there are, which are joined, which are on a corner or an end, and whether each lies where its `along` says. The rules for corners are proved wherever two parts are joined.
 - **Rounding can decide a corner.** A turn whose cosine is within 1e-13 of the sharpest allowed may get a miter or a bevel, though never a spike. With a limit in the millions, that's every corner that exceeds it, except a reversal. A reversal here is two directions that are opposite to within 1e-15 radians. That rounding keeps a true reversal so close is only tested.
 - **Distances allow for rounding.** At a corner, one may be over by a billionth of itself, plus 1e-15 of the point's coordinates. A segment may miss its point by 1e-14 of its length. Each is allowed 1e-30 more.
 
@@ -137,7 +137,7 @@ The gaps above, the rest of the shape, and each vertex's `segment` and its dista
 - Lines that taper, lines of one width and rings are compared with a model that has a polygon for each segment, join and cap. They have to have its vertices and its area, and cover each sampled place as many times as it does. At a tapered corner, the model follows the choice in NOTES.md.
 - Without that choice, a line of one width is compared with a plain stroke, and a line that tapers is checked to be no thinner than its narrowest point.
 - No triangle is folded over, and the two sides of each seam match bit for bit, so there's no crack.
-- That every dash is drawn, and no gap. Dashed lines and rings are compared with a model that walks the pattern in whole numbers, and draws each dash as a solid line. Examples test for drift over a million dashes, and try huge offsets and very uneven lengths.
+- That every dash is drawn, and no gap. Dashed lines and rings are compared with a model that walks the pattern in whole numbers, and draws each dash as a solid line. Patterns are also stretched by a hair, on both sides of the threshold for a corner or an end, and lines are turned and scaled. Examples test for drift over a million dashes, and try huge offsets and very uneven lengths.
 - Both models are also run with fractions, and meshes with and without them are compared vertex by vertex. Examples try widths of 0, dots and tiny lines.
 - That a pattern is refused just when its mesh would be too large, and that a fine or a long pattern is quick.
 - Nudging a line's repeats changes nothing in its mesh. Clusters of points on both sides of the threshold are compared with a model of which are kept, at three scales.

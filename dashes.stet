@@ -73,9 +73,25 @@ spec fn Segment.has_section(self, section: Section) -> Bool {
     and is_between(section.radius, @start.radius, @end.radius)
 }
 
+// A mark is a dot, or a dash's start or end, and a place is a corner or the line's end. A mark is
+// on a place if this many of its miss are shorter than the distance along to there.
+const miss_ratio = 1e12
+
+fn is_before(mark: F64, place: F64) -> Bool { (place - mark) * miss_ratio >= place }
+
+fn is_after(mark: F64, place: F64) -> Bool { (mark - place) * miss_ratio >= place }
+
+fn is_on(mark: F64, place: F64) -> Bool { (mark - place).abs() * miss_ratio < place }
+
+// Where a mark is drawn, as a distance along the line.
+fn Segment.landing(self, mark: F64) -> F64 {
+  if is_on(mark, @end.along) { return @end.along }
+  if is_on(mark, @start.along) { @start.along } else { mark }
+}
+
 // The dashes `first..end` have a part on one segment. If the last of them goes on around the
 // corner, the run is joined.
-type Run { first: Size, end: Size, is_joined: Bool } where first <= end <= max_vertices + 1
+type Run { first: Size, end: Size, is_joined: Bool } where first <= end <= max_vertices
 
 fn runs_on(segments: [Segment], dashes: Dashes, is_closed: Bool) -> List<Run> {
   claim result.size == segments.size
@@ -83,8 +99,8 @@ fn runs_on(segments: [Segment], dashes: Dashes, is_closed: Bool) -> List<Run> {
   var runs = List<Run>(), started: Size = 1, is_joined = dashes.first.end > 0.0
   for i, segment in segments {
     first = if is_joined { started - 1 } else { started }
-    started = dashes.count_before(segment.end.along, started)
-    is_joined = dashes.at(started - 1).end > segment.end.along
+    started = dashes.count_while(started, start => is_before(start, segment.end.along))
+    is_joined = is_after(dashes.at(started - 1).end, segment.end.along)
     run = Run { first, end: started, is_joined }
     runs.push(
       if i + 1 < segments.size { run } else { run.ending_at(segment.end.along, dashes, is_closed) }
@@ -101,14 +117,19 @@ fn Run.ending_at(self, total: F64, dashes: Dashes, is_closed: Bool) -> Run {
 
   opening = dashes.at(1)
   leaves_start = dashes.first.end > 0.0 or (opening.start == 0.0 and not opening.is_dot)
-  reaches_end = @first < @end and dashes.at(@end - 1).end >= total
+  reaches_end = @first < @end and not is_before(dashes.at(@end - 1).end, total)
   if is_closed and reaches_end and leaves_start { return Run { ..self, is_joined: true } }
 
-  has_dot = dashes.at(@end).is_dot_at(total) and not (is_closed and opening.is_dot_at(0.0))
-  Run { first: @first, end: if has_dot { @end + 1 } else { @end }, is_joined: false }
-}
+  // A ring's first dot is the only one where it closes, even if that dot is a hair late.
+  if is_closed and opening.is_dot and is_on(total + opening.start, total) {
+    return Run { ..self, is_joined: false }
+  }
 
-fn Dash.is_dot_at(self, along: F64) -> Bool { @is_dot and @start == along }
+  // Several may start on the end, if they and their gaps are tiny. Only the last can be longer.
+  end = dashes.count_while(@end, start => not is_after(start, total))
+  only_touches = end > @end and not dashes.at(end - 1).is_dot
+  Run { first: @first, end: if only_touches { end - 1 } else { end }, is_joined: false }
+}
 
 // Counts the vertices before any part is cut, since the parts of a fine pattern could fill memory.
 // The count is exact, because a joint doesn't depend on the lengths beside it.
@@ -142,10 +163,11 @@ fn cut(segments: [Segment], runs: [Run], dashes: Dashes) -> (List<Segment>, List
       invariant parts.size == joins.size and are_in_order(parts) and are_cut_from(parts, segments)
       invariant drawn <= segments[i].end.along
 
-      // Rounding could otherwise turn a tiny gap into an overlap.
       dash = dashes.at(index)
-      piece =
-        segments[i].part_between(if dash.start > drawn { dash.start } else { drawn }, dash.end)
+      (from, to) = (segments[i].landing(dash.start), segments[i].landing(dash.end))
+
+      // Rounding could otherwise turn a tiny gap into an overlap.
+      piece = segments[i].part_between(if from > drawn { from } else { drawn }, to)
       drawn = piece.end.along
       parts.push(piece)
       joins.push(run.is_joined and index + 1 == run.end)

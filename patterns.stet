@@ -128,15 +128,15 @@ fn Dashes.at(self, index: Size) -> Dash {
   Dash { ..dash, start: shift + dash.start, end: shift + dash.end }
 }
 
-// Counts the dashes that start before `along`, given that the first `known` do. It takes strides,
-// so it's quick however many there are, and it stops at a number that no mesh could hold.
-fn Dashes.count_before(self, along: F64, known: Size) -> Size {
+// Counts the dashes up to the first whose start isn't early, given that `known` of them are. It
+// takes strides, so it's quick however many there are, and stops at a number no mesh could hold.
+fn Dashes.count_while(self, known: Size, is_early: fn(F64) -> Bool) -> Size {
   proved require known <= max_vertices
   claim known <= result <= max_vertices
 
   var count = known, stride = 1
   while stride > 0 {
-    if stride <= max_vertices - count and @at(count + stride - 1).start < along {
+    if stride <= max_vertices - count and is_early(@at(count + stride - 1).start) {
       count += stride
       stride *= 2
     } else {

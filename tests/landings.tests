@@ -41,6 +41,11 @@ test "a miss of a millionth is a miss" {
   expect parts(long).size == 11 and counts(long) == (396, 396)
 }
 
+test "two dots that are both on the end are both drawn" {
+  ribbon = from_origin(10.0, 0.0, [0.0, 10.0 - 1e-13, 0.0, 1e-13, 0.0, 5.0])
+  expect parts(ribbon) == [(0, 0.0, 0.0), (0, 10.0, 10.0), (0, 10.0, 10.0)]
+}
+
 const round_ring = Style { is_closed: true, start_cap: :round, end_cap: :round }
 
 test "a dash that all but reaches a ring's end closes it" {
