@@ -46,6 +46,9 @@ pub data Style {
   along: Measure = :distance,
   // As a fraction, this runs from 1 on the left edge to -1 on the right, whatever the width.
   across: Measure = :distance,
+  // A line with more vertices than this is refused, before any of its dashes is made. A number
+  // above `max_vertices` acts as that.
+  vertex_limit: Int = max_vertices,
 }
 
 // The number in a case is the index of the first point that's at fault.

@@ -6,6 +6,8 @@ pub fn point(x: F64, y: F64, width: F64) -> Point { Point { x, y, width } }
 // A line that's 2 wide, so that its edges are 1 from its center.
 pub fn line(positions: [(F64, F64)]) -> List<Point> { positions.map(((x, y)) => point(x, y, 2.0)) }
 
+pub fn straight(length: F64) -> List<Point> { line([(0.0, 0.0), (length, 0.0)]) }
+
 pub fn square() -> List<Point> { line([(0.0, 0.0), (10.0, 0.0), (10.0, 10.0), (0.0, 10.0)]) }
 
 // The quoted counts, once they're seen to be those of the mesh.

@@ -1,9 +1,7 @@
 // Patterns that are very fine, very long or very uneven. A test here that took a step for each
 // repeat would run out of time.
-import thick_lines { Cap, Pattern, Point, Ribbon, Style, max_vertices }
-import ./helpers { capped, counts, is_same, line, parts, point, square }
-
-fn straight(length: F64) -> List<Point> { line([(0.0, 0.0), (length, 0.0)]) }
+import thick_lines { Cap, Pattern, Ribbon, Style, max_vertices }
+import ./helpers { capped, counts, is_same, line, parts, point, square, straight }
 
 test "a million dashes don't drift" {
   ribbon = Ribbon.dashed(straight(2e6), Pattern { lengths: [1.0, 1.0] })
