@@ -32,6 +32,9 @@ pub fn Ribbon.dashed(points: [Point], pattern: Pattern, style: Style = Style {})
     result.length == length_of(segments_of(points, style.is_closed))
   }
 
+  // Parts are what could fill memory, so no more are made than the limit has room for.
+  claim before cut(_, planned, _) { parts_in(planned) * body_vertices <= style.vertex_limit }
+
   style.check()
   pattern.check()
   pairs = pattern.pairs()
@@ -93,6 +96,8 @@ fn Segment.landing(self, mark: F64) -> F64 {
 // corner, the run is joined.
 type Run { first: Size, end: Size, is_joined: Bool } where first <= end <= max_vertices
 
+spec fn parts_in(runs: [Run]) -> Int { runs.sum(run => run.end - run.first) }
+
 fn runs_on(segments: [Segment], dashes: Dashes, is_closed: Bool) -> List<Run> {
   claim result.size == segments.size
 
@@ -152,16 +157,18 @@ fn fits_in_mesh(segments: [Segment], runs: [Run], style: Style) -> Bool {
 fn cut(segments: [Segment], runs: [Run], dashes: Dashes) -> (List<Segment>, List<Bool>) {
   proved require runs.size == segments.size and are_in_order(segments)
   claim result.0.size == result.1.size and are_in_order(result.0)
-  claim are_cut_from(result.0, segments)
+  claim are_cut_from(result.0, segments) and result.0.size == parts_in(runs)
 
   var parts = List<Segment>(), joins = List<Bool>(), drawn = 0.0
   for i, run in runs {
     invariant drawn == if parts.last() is some(last) { last.end.along } else { 0.0 }
     invariant i == segments.size or drawn <= segments[i].start.along
+    invariant parts.size == parts_in(runs[..i])
 
     for index in run.first..run.end {
       invariant parts.size == joins.size and are_in_order(parts) and are_cut_from(parts, segments)
       invariant drawn <= segments[i].end.along
+      invariant parts.size == parts_in(runs[..i]) + index - run.first
 
       dash = dashes.at(index)
       (from, to) = (segments[i].landing(dash.start), segments[i].landing(dash.end))

@@ -85,7 +85,7 @@ pub type Ribbon {
   claim @style.is_valid()
   claim are_corners_of(@corners, @segments, @style)
   claim are_within(@segments, @length)
-  claim @vertex_count <= max_vertices
+  claim @vertex_count <= max_vertices and @vertex_count <= @style.vertex_limit
   claim @has_true_counts()
 
 // Checks a line, and decides each of its corners.

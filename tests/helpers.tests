@@ -1,5 +1,5 @@
 // Ways to write a line and to measure its mesh.
-import thick_lines { Cap, Mesh, Point, Ribbon, Style, Triangle, Vertex }
+import thick_lines { Cap, Mesh, Pattern, Point, Ribbon, Style, Triangle, Vertex }
 
 pub fn point(x: F64, y: F64, width: F64) -> Point { Point { x, y, width } }
 
@@ -21,6 +21,17 @@ pub fn capped(cap: Cap) -> Style { Style { start_cap: cap, end_cap: cap } }
 
 pub fn is_same(a: Ribbon, b: Ribbon) -> Bool {
   a.mesh().vertices == b.mesh().vertices and a.mesh().triangles == b.mesh().triangles
+}
+
+// A limit of just the line's vertices changes nothing, and one fewer is refused.
+pub fn expect_exact_limit(points: [Point], pattern: Pattern, style: Style) {
+  free = Ribbon.dashed(points, pattern, style)
+  (enough, short) = (free.vertex_count, free.vertex_count - 1)
+  expect is_same(Ribbon.dashed(points, pattern, Style { ..style, vertex_limit: enough }), free)
+  expect Ribbon.dashed(points, pattern, Style {
+    ..style,
+    vertex_limit: short,
+  }) fails :too_many_vertices
 }
 
 // The stretches of the center line that are drawn: each one's segment, and its two ends' `along`.

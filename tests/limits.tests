@@ -1,6 +1,7 @@
 // The most vertices that a caller will accept for a line.
 import thick_lines { Mesh, Pattern, Ribbon, Style, max_vertices }
-import ./helpers { capped, counts, point, straight }
+import ./helpers { capped, counts, expect_exact_limit, point, straight }
+import ./sketches { Dashing, Sketch }
 
 fn at_most(vertex_limit: Int) -> Style { Style { vertex_limit } }
 
@@ -46,4 +47,15 @@ test "a larger limit acts as 2^32" {
 test "a fine pattern is turned down before its dashes fill memory" {
   pattern = Pattern { lengths: [1.0, 1.0] }
   expect Ribbon.dashed(straight(4e7), pattern, at_most(1_000_000)) fails :too_many_vertices
+}
+
+test "any line is refused just when it has more vertices than its limit" (
+  sketch: Sketch,
+  dashing: Dashing?,
+  is_closed: Bool,
+) {
+  // The other two scales put dashes a hair from corners, on each side.
+  scale = each(1.0, 1.0 - 1e-13, 1.0 + 1e-13)
+  pattern = dashing.map(given => given.pattern(scale)) else Pattern {}
+  expect_exact_limit(sketch.points(), pattern, Style { ..sketch.style(), is_closed })
 }

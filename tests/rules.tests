@@ -1,6 +1,8 @@
 // The rules in NOTES.md, tried on lines whose width changes.
 import thick_lines { Cap, Join, Measure, Pattern, Point, Ribbon, Style, Vertex, max_magnitude }
-import ./helpers { counts, has_clockwise_triangle, layers_at, outline, point, vertices_of }
+import ./helpers {
+  counts, expect_exact_limit, has_clockwise_triangle, layers_at, outline, point, vertices_of,
+}
 
 type Small = Int where 0 <= it <= 8
 type Steps = u16 where 2 <= it <= 9
@@ -167,4 +169,5 @@ test "extreme dashes give a finite mesh of the quoted size" (
 
   style = Style { ..style_of(sketch, max(extremes[limit], 1.0)), is_closed }
   expect_finite_and_counted(Ribbon.dashed(extreme_points(sketch), pattern, style))
+  expect_exact_limit(extreme_points(sketch), pattern, style)
 }
