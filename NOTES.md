@@ -16,6 +16,8 @@
 9. Asking for a fraction changes that one number alone. My positions, segments, triangles, counts and refusals stay the same.
 10. If I ask for no fraction, I pay nothing for them: my mesh, its speed, its size and the code that asks for it are the same.
 11. A point that repeats, exactly or nearly, gives the same mesh as an exact repeat.
+12. A line is refused for its size just when it has more vertices than my limit, and before its dashes take any memory.
+13. A line with no near repeat, no near miss of a corner or its end, and no more vertices than my limit pays nothing for those rules: its mesh, its speed, its size and the code that asks for it are the same.
 
 ## Other rules
 - A tapered corner's tip and trim are put where they would be if both segments had the corner's width, so whether it's beveled depends on its angle alone. With widths of 2, 10 and 2 on segments 10 long, a miter's outer edge passes the middle point at 3.7 instead of 5 if the turn is 90 degrees, and at 2.4 if it's 150.
@@ -29,6 +31,7 @@
 - A turn within 1e-15 radians of a complete reversal is taken as one, since rounding hides the difference. It exceeds any miter limit. It counts as a left turn, so its join has a negative `across`.
 - The dot of a line that never moves faces along the x axis, and its `segment` is 0, even if it has only one point. With two butt caps, or no points, the mesh is empty.
 - The style is checked before the points, including fields that it doesn't use. The miter limit comes before the round steps. A `Problem` names the first bad point, and its position before its width.
+- A negative `vertex_limit` refuses every line, even an empty one.
 - A dot with a gap of 0 between it and a dash, or another dot, is part of that dash or dot. A pattern whose gaps are all 0 is solid.
 - A pattern is laid out by `along`, so it's as precise as that is. `along` is a running sum of the segments' lengths, rounded to about 16 digits at each point. A dash or a gap that's too short to show there still counts, with its vertices and caps.
 - If a ring's first dot is less than a trillionth of the perimeter past its start, a dot on its end is left out, so that the two don't overlap.

@@ -38,8 +38,9 @@ demo/main.stet does that, and draws every join and cap, with rings and dashes. B
 | `round_steps` | 16 | The triangles in half a circle, from 2 to 65,535 |
 | `is_closed` | `false` | Whether the line is a ring |
 | `along`, `across` | `:distance` | Whether a vertex gives that number as a `:distance` or a `:fraction` |
+| `vertex_limit` | 2^32 | The most vertices that you'll accept for this line, solid or dashed. A larger number acts as 2^32, since indexes are u32s |
 
-`Ribbon.new` fails with a `Problem` unless coordinates are within ±1e19, widths are from 0 to 1e19, the miter limit is from 1 to 1e19, and there are at least 2 round steps. It and `Mesh.add` also fail if a mesh would have more than 2^32 vertices, since indexes are u32s.
+`Ribbon.new` fails with a `Problem` unless coordinates are within ±1e19, widths are from 0 to 1e19, the miter limit is from 1 to 1e19, and there are at least 2 round steps. After those checks, it fails with `:too_many_vertices` if the line has more than its `vertex_limit`. That doesn't limit a mesh of several lines, so `Mesh.add` fails only if the mesh would have more than 2^32.
 
 ## Rings and dashes
 ```stet
@@ -57,9 +58,9 @@ A `Pattern`'s `lengths` are on the center line: dash, gap, dash, gap, repeating 
 - On a ring, a dash that reaches the end is joined to one that leaves the start. Dots aren't joined, and of one at each end, only the first is drawn.
 - A dot, or a dash's start or end, is exactly on a corner or on the line's end if it misses by less than **a trillionth** of the distance along to there. That shifts nothing else in the pattern, and the line's start has no such allowance. Right at that threshold, rounding may decide. It may also go either way if a dash, a gap or a segment is itself that short, or after tens of thousands of segments, when `along` can have rounded by that much.
 
-`Ribbon.dashed` fails as `Ribbon.new` does, or with a `PatternProblem` unless each length is from 0 to 1e19, they aren't all 0, and the offset is within ±1e19. The pattern is checked after the style, and before the points. One that's too fine gets `:too_many_vertices` before any dash is made.
+`Ribbon.dashed` fails as `Ribbon.new` does, or with a `PatternProblem` unless each length is from 0 to 1e19, they aren't all 0, and the offset is within ±1e19. The pattern is checked after the style, and before the points. One that's too fine for the `vertex_limit` gets `:too_many_vertices` before any dash is made, in memory that follows only the points and the pattern's list.
 
-A million dashes take about 0.1 s. Their ribbon takes about 170 bytes for each, before its mesh is built.
+A million dashes take about 0.1 s. Their ribbon takes about 170 bytes for each, before its mesh is built, so set a `vertex_limit` if a pattern could be very fine, as when a map zooms in.
 
 ## The mesh
 | Vertex field | What it is |
@@ -103,7 +104,8 @@ These cover rings and dashes too, unless they name `Ribbon.new`. [Where the proo
 - Apart from running out of memory, the package's own code can panic only if that check fails, or one that a turn is at most half a circle.
 - `add` keeps every vertex and triangle that the mesh had, and adds just those that `mesh` would build, renumbered. If it fails, nothing changes. `reserve` changes nothing, and `clear` leaves nothing.
 - A number that's out of range is refused, and so is a pattern of only zeros. The failure names the first thing that's wrong.
-- Good input can only be refused for too many vertices. `Ribbon.new` always accepts up to 195 million points with the default `round_steps`, or 65,000 with any. That `Ribbon.dashed` accepts what fits is only tested.
+- No ribbon has more vertices than its `vertex_limit`. Even for a line that it then refuses, `Ribbon.dashed` cuts no more pieces of dashes than a sixth of that limit.
+- Good input can only be refused for too many vertices. `Ribbon.new` always accepts a line whose limit has room for `round_steps` + 6 vertices at each point, and at one more. With the default limit, that's 195 million points with the default `round_steps`, or 65,000 with any. That every other line that fits is accepted is only tested.
 
 ### Following your line
 - Making near repeats exact keeps every point's number and width, and the first point's position. It moves no point by more than 4 billionths of the line's greatest width, in x or in y, and moves none if every step is either 0 or over a billionth of that width in x or in y. Just which points repeat is only tested. The rest of these are about the points after that.
@@ -139,7 +141,7 @@ The gaps above, the rest of the shape, and each vertex's `segment` and its dista
 - No triangle is folded over, and the two sides of each seam match bit for bit, so there's no crack.
 - That every dash is drawn, and no gap. Dashed lines and rings are compared with a model that walks the pattern in whole numbers, and draws each dash as a solid line. Patterns are also stretched by a hair, on both sides of the threshold for a corner or an end, and lines are turned and scaled. Examples test for drift over a million dashes, and try huge offsets and very uneven lengths.
 - Both models are also run with fractions, and meshes with and without them are compared vertex by vertex. Examples try widths of 0, dots and tiny lines.
-- That a pattern is refused just when its mesh would be too large, and that a fine or a long pattern is quick.
+- That a line, solid or dashed, is refused just when it has more vertices than its limit, and that a fine or a long pattern is quick.
 - Nudging a line's repeats changes nothing in its mesh. Clusters of points on both sides of the threshold are compared with a model of which are kept, at three scales.
 - Exact reversals, in any direction and at many scales, end flat or in half a circle.
 - Examples test dots, very slight turns, and miters up to 1e15 half widths long.

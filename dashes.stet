@@ -46,7 +46,7 @@ pub fn Ribbon.dashed(points: [Point], pattern: Pattern, style: Style = Style {})
     else return Ribbon.counted(style, length, [], [])
 
   runs = runs_on(segments, dashes, style.is_closed)
-  if not fits_in_mesh(segments, runs, style) { fail Problem.too_many_vertices }
+  if not is_allowed(segments, runs, style) { fail Problem.too_many_vertices }
   (parts, joins) = cut(segments, runs, dashes)
   corners = List<Corner?>.filled_by(parts.size, i => {
     if joins[i] { corner_after(parts, i, style) } else { none }
@@ -138,19 +138,22 @@ fn Run.ending_at(self, total: F64, dashes: Dashes, is_closed: Bool) -> Run {
 
 // Counts the vertices before any part is cut, since the parts of a fine pattern could fill memory.
 // The count is exact, because a joint doesn't depend on the lengths beside it.
-fn fits_in_mesh(segments: [Segment], runs: [Run], style: Style) -> Bool {
+fn is_allowed(segments: [Segment], runs: [Run], style: Style) -> Bool {
   proved require runs.size == segments.size and style.is_valid()
+  claim if result { parts_in(runs) * body_vertices <= style.vertex_limit }
 
   capped = style.segment_vertices(none)
   var count = 0
   for i, run in runs {
+    invariant parts_in(runs[..i]) * body_vertices <= count <= max_vertices
+
     if run.first == run.end { continue }
     corner: Corner? = if run.is_joined { corner_after(segments, i, style) } else { none }
     count += (run.end - run.first - 1) * capped + style.segment_vertices(corner)
     if count > max_vertices { return false }
   }
 
-  true
+  style.allows(count)
 }
 
 // Returns the parts in order, and whether each is joined to the next.

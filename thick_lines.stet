@@ -66,7 +66,8 @@ Problem is Shown {
       :bad_width(index) => "point {index} needs a width from 0 to 1e19"
       :bad_miter_limit => "the miter limit has to be from 1 to 1e19"
       :bad_round_steps => "half a circle needs at least 2 steps"
-      :too_many_vertices => "the mesh would have more than {max_vertices} vertices"
+      :too_many_vertices =>
+        "there are too many vertices for the style's vertex_limit, or for a mesh"
     }
   }
 }
@@ -94,8 +95,9 @@ pub fn Ribbon.new(points: [Point], style: Style = Style {}) -> Ribbon fails Prob
   // at each point, and for one more.
   spec is_valid = style.is_valid() and every point in points { point.is_valid() }
   claim if not is_valid { fails }
-  claim if is_valid and (points.size + 1) * (Int(style.round_steps) + 6) <= 1 << 32 { succeeds }
-  claim if is_valid and points.size <= 65_000 { succeeds }
+  spec room = min(style.vertex_limit, 1 << 32)
+  claim if is_valid and (points.size + 1) * (Int(style.round_steps) + 6) <= room { succeeds }
+  claim if is_valid and points.size <= 65_000 and room == 1 << 32 { succeeds }
   claim if succeeds { identical(result.style, style) }
   claim if fails problem { problem.is_first_in(points, style) }
 
@@ -144,6 +146,10 @@ fn Style.check(self) fails Problem {
   if @round_steps < 2 { fail :bad_round_steps }
 }
 
+fn Style.allows(self, vertex_count: Int) -> Bool {
+  vertex_count <= @vertex_limit and vertex_count <= max_vertices
+}
+
 fn checked_segments(points: [Point], style: Style) -> List<Segment> fails Problem {
   proved require style.is_valid()
   claim succeeds == every point in points { point.is_valid() }
@@ -182,7 +188,7 @@ fn Ribbon.counted(
 ) -> Ribbon fails Problem {
   proved require style.is_valid() and are_corners_of(corners, segments, style)
   proved require are_within(segments, length)
-  claim fails == (vertices_for(corners, style) > max_vertices)
+  claim fails == (vertices_for(corners, style) > min(style.vertex_limit, max_vertices))
   claim if fails problem { problem is :too_many_vertices }
   claim if succeeds {
     identical(result.style, style)
@@ -205,7 +211,7 @@ fn Ribbon.counted(
     triangle_count += style.segment_triangles(corner)
   }
 
-  if vertex_count > max_vertices { fail :too_many_vertices }
+  if not style.allows(vertex_count) { fail :too_many_vertices }
   Ribbon { style, segments, corners, length, vertex_count, triangle_count }
 }
 

@@ -66,5 +66,6 @@ test "a problem says what to change" {
   expect "{Problem.bad_width(0)}" == "point 0 needs a width from 0 to 1e19"
   expect "{Problem.bad_miter_limit}" == "the miter limit has to be from 1 to 1e19"
   expect "{Problem.bad_round_steps}" == "half a circle needs at least 2 steps"
-  expect "{Problem.too_many_vertices}" == "the mesh would have more than 4294967296 vertices"
+  expect "{Problem.too_many_vertices}"
+    == "there are too many vertices for the style's vertex_limit, or for a mesh"
 }
