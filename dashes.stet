@@ -77,14 +77,14 @@ spec fn Segment.has_section(self, section: Section) -> Bool {
 }
 
 // A mark is a dot, or a dash's start or end, and a place is a corner or the line's end. A mark is
-// on a place if this many of its miss are shorter than the distance along to there.
-const miss_ratio = 1e12
+// on a place if it misses by less than this share of the distance along to there.
+const max_miss = 1e-12
 
-fn is_before(mark: F64, place: F64) -> Bool { (place - mark) * miss_ratio >= place }
+fn is_before(mark: F64, place: F64) -> Bool { mark < place - place * max_miss }
 
-fn is_after(mark: F64, place: F64) -> Bool { (mark - place) * miss_ratio >= place }
+fn is_after(mark: F64, place: F64) -> Bool { mark > place + place * max_miss }
 
-fn is_on(mark: F64, place: F64) -> Bool { (mark - place).abs() * miss_ratio < place }
+fn is_on(mark: F64, place: F64) -> Bool { not is_before(mark, place) and not is_after(mark, place) }
 
 // Where a mark is drawn, as a distance along the line.
 fn Segment.landing(self, mark: F64) -> F64 {

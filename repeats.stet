@@ -15,7 +15,7 @@ spec fn path_of(points: [Point], style: Style) -> [Point] {
 
 // Makes near repeats exact, and gives a closed line its first point again at the end. Returns none
 // if there's neither to do, which saves a copy.
-fn amended(points: [Point], is_closed: Bool) -> List<Point>? {
+inline fn amended(points: [Point], is_closed: Bool) -> List<Point>? {
   proved require every point in points { point.is_valid() }
 
   // Only a line with a step that's tiny beside its width is changed, and then only slightly.
@@ -28,7 +28,8 @@ fn amended(points: [Point], is_closed: Bool) -> List<Point>? {
   prove 0.0 <= widest <= 1e19 and widest <= 4.0 * widest + 1e-21
 
   if not is_closed {
-    if not may_nearly_repeat(points) { return none }
+    // A single step is the whole line, so it's never a repeat.
+    if points.size <= 2 or not may_nearly_repeat(points) { return none }
     return with_exact_repeats(points, length_through(points))
   }
 
@@ -124,9 +125,10 @@ fn Point.is_near(self, other: Point, line_length: F64) -> Bool {
     @is_beside(other, max(@width, other.width))
   }
 
-  size = min(max(@width, other.width), line_length)
+  // Every step of every line comes here, so the cheapest tests are first.
+  width = if @width > other.width { @width } else { other.width }
   (x, y) = ((@x - other.x).abs() * repeat_ratio, (@y - other.y).abs() * repeat_ratio)
-  x < size and y < size and x.hypot(y) < size
+  x < width and y < width and x.hypot(y) < min(width, line_length)
 }
 
 fn Point.is_at(self, other: Point) -> Bool { @x == other.x and @y == other.y }
