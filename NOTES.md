@@ -11,7 +11,7 @@
 4. Every triangle refers to vertices that exist.
 5. The mesh covers my line, or each of its dashes, at its width, with no gaps and nothing extra. A taper beside a corner is the exception, as the first of the other rules says.
 6. Every vertex tells me its true segment, and its true distance along and across the line, or the true fraction where I ask for one.
-7. Caps aside, every stretch that my pattern makes a dash is drawn exactly once, and no stretch in a gap is drawn, with no drift on a long line.
+7. Caps aside, every stretch that my pattern makes a dash is drawn exactly once, and no stretch in a gap is drawn, with no drift on a long line. A near miss of a corner or the end counts as on it.
 8. An open, solid line pays nothing for rings and dashes: its mesh, its speed and the code that asks for it are the same.
 9. Asking for a fraction changes that one number alone. My positions, segments, triangles, counts and refusals stay the same.
 10. If I ask for no fraction, I pay nothing for them: my mesh, its speed, its size and the code that asks for it are the same.

@@ -104,11 +104,11 @@ These cover rings and dashes too, unless they name `Ribbon.new`. [Where the proo
 - Apart from running out of memory, the package's own code can panic only if that check fails, or one that a turn is at most half a circle.
 - `add` keeps every vertex and triangle that the mesh had, and adds just those that `mesh` would build, renumbered. If it fails, nothing changes. `reserve` changes nothing, and `clear` leaves nothing.
 - A number that's out of range is refused, and so is a pattern of only zeros. The failure names the first thing that's wrong.
-- No ribbon has more vertices than its `vertex_limit`. Even for a line that it then refuses, `Ribbon.dashed` cuts no more pieces of dashes than a sixth of that limit.
+- No ribbon has more vertices than its `vertex_limit`. Even for a line that it then refuses, `Ribbon.dashed` cuts no more pieces of dashes than a sixth of that limit. That the rest of a refusal is quick is only tested, and its memory was measured by hand.
 - Good input can only be refused for too many vertices. `Ribbon.new` always accepts a line whose limit has room for `round_steps` + 6 vertices at each point, and at one more. With the default limit, that's 195 million points with the default `round_steps`, or 65,000 with any. That every other line that fits is accepted is only tested.
 
 ### Following your line
-- Making near repeats exact keeps every point's number and width, and the first point's position. It moves no point by more than 4 billionths of the line's greatest width, in x or in y, and moves none if every step is either 0 or over a billionth of that width in x or in y. Just which points repeat is only tested. The rest of these are about the points after that.
+- Making near repeats exact keeps every point's number and width, and the first point's position. It moves no point by more than 4 billionths of the line's greatest width, plus 1e-30, in x or in y. It moves none if every step is either 0, or over a billionth of that width in x or in y. Just which points repeat, and where each goes, is only tested. The other proofs are about the points as they are after that.
 - `Ribbon.new` makes one segment for each move from a point to the next, in order, with those points' positions and widths. A segment's direction and length lead from one point to the other.
 - It joins each segment to the next, and the last to the first on a ring, but not on an open line.
 - A dashed line is made of *parts*: a part is as much of a dash as lies on one segment. Each has its segment's number and direction, and its ends are between that segment's points in x, in y and in width.
