@@ -92,7 +92,13 @@ Ask for either or both. Nothing else about the mesh changes, and in a mesh of se
 - A dashed line is measured whole, with its gaps. Its pattern stays in the units of your points.
 - A line that never moves is 0 along all over. If a line is so tiny beside its width that a fraction would pass ±3e38, it stops there.
 - `across` is divided by half the width at the point, or the dash's end, that the vertex is built around. It's exactly 1 on the left edge, 0 on the center line and -1 on the right edge, even at a width of 0.
-- A tip, a trim and the whole rim of a bevel or a round join are on their edges, even where the width jumps. A round cap's rim passes through the values between.
+- A tip, a trim and the whole rim of a bevel or a round join are on their edges, even where the width jumps. A round cap's rim passes through the values between, whatever its width.
+
+## What to watch for
+- **A texture bends on a taper.** `across` as a fraction is right at each vertex, but a GPU blends it one triangle at a time, so a texture bends inside a taper's triangles. On a taper from a width of 0, the middle half of the texture is missing.
+- **A pen that presses harder while it's still leaves no mark.** Each segment keeps the widths of its own two points, so a repeated point's width isn't drawn if it belongs to no segment.
+- **Round joins and caps aren't a round pen.** They only fill the outside of a corner and the half circle past an end, so a stroke that swells quickly has a flat face.
+- **Rounding can still add or drop a dot.** That can happen at a line's start, if the pattern has an offset. For example, the pattern 0.1, 0.2 with an offset of 0.7 leaves a sliver of a dash there, which round caps make a dot. It can also happen at the end of a line of very many segments, since `along` can have rounded by a trillionth after about 50,000 of them.
 
 ## What's proved
 These cover rings and dashes too, unless they name `Ribbon.new`. [Where the proofs stop](#where-the-proofs-stop) has the gaps that they share.
