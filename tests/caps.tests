@@ -1,6 +1,8 @@
 import math { pi }
 import thick_lines { Cap, Ribbon, Style, Vertex }
-import ./helpers { area, has_clockwise_triangle, has_vertex_at, line, point }
+import ./helpers {
+  area, capped, counts, extent, has_clockwise_triangle, has_vertex_at, line, point,
+}
 
 test "a square cap extends an end by half of its width" {
   points = [point(0.0, 0.0, 2.0), point(10.0, 0.0, 6.0)]
@@ -25,6 +27,13 @@ test "a round cap is half a circle, at just the end that asks for it" {
   expect has_vertex_at(start, 0.0, -1.0) and not has_vertex_at(start, 0.0, 11.0)
   expect has_vertex_at(end, 0.0, 11.0) and not has_vertex_at(end, 0.0, -1.0)
   expect [start, end].all(mesh => area(mesh).is_near(20.0 + pi / 2.0, 1e-5))
+}
+
+test "a round stroke that swells quickly has a flat face" {
+  points = [point(0.0, 0.0, 1.0), point(1.0, 0.0, 20.0), point(20.0, 0.0, 20.0)]
+  ribbon = Ribbon.new(points, Style { ..capped(:round), join: :round })
+  expect counts(ribbon) == (42, 40)
+  expect extent(ribbon.mesh(), vertex => vertex.x) == (-0.5, 30.0)
 }
 
 test "the quoted counts include the caps" {

@@ -92,3 +92,9 @@ pub fn outline(mesh: Mesh) -> List<(Vertex, Vertex)> {
 
   edges.filter(((a, b)) => not edges.any(((c, d)) => (a.x, a.y, b.x, b.y) == (d.x, d.y, c.x, c.y)))
 }
+
+// The least and the greatest of one number, over a mesh's vertices.
+pub fn extent(mesh: Mesh, number_of: fn(Vertex) -> F64) -> (F64?, F64?) {
+  numbers = mesh.vertices.map(number_of)
+  (numbers.min(), numbers.max())
+}

@@ -1,6 +1,6 @@
 // Dots and dashes that miss a corner or the line's end only by rounding.
 import thick_lines { Pattern, Ribbon, Style, Vertex }
-import ./helpers { capped, counts, is_same, line, parts, square }
+import ./helpers { capped, counts, is_same, line, parts, square, straight }
 
 fn from_origin(x: F64, y: F64, lengths: [F64]) -> Ribbon {
   Ribbon.dashed(line([(0.0, 0.0), (x, y)]), Pattern { lengths }, capped(:round))
@@ -20,6 +20,26 @@ test "evenly spaced dots have their last, exactly on the end" {
   expect parts(divided).size == 12 and counts(divided) == (432, 432)
   expect divided.mesh().vertices
     .has(Vertex { x: 100.0, y: 0.0, segment: 0, along: 100.0, across: 0.0 })
+}
+
+test "as fractions, evenly spaced dots run from exactly 0 to exactly 1" {
+  style = Style { ..capped(:round), along: :fraction }
+  ribbon = Ribbon.dashed(line([(0.0, 0.0), (20.0, 99.0)]), Pattern { lengths: [0.0, 1.0] }, style)
+  expect counts(ribbon) == (3672, 3672)
+  expect parts(ribbon).first() == (0, 0.0, 0.0) and parts(ribbon).last() == (0, 1.0, 1.0)
+  expect ribbon.mesh().vertices
+    .has(Vertex { x: 20.0, y: 99.0, segment: 0, along: 1.0, across: 0.0 })
+}
+
+test "a line's start has no allowance, so an offset that rounds can leave a dot there" {
+  pattern = Pattern { lengths: [0.1, 0.2], offset: 0.7 }
+  stray = Ribbon.dashed(straight(1.0), pattern, capped(:round))
+  (_, from, to) = parts(stray)[0]
+  expect parts(stray).size == 4 and counts(stray) == (144, 144)
+  expect from == 0.0 and to < 1e-16
+
+  clean = Ribbon.dashed(straight(1.0), Pattern { ..pattern, offset: 0.1 }, capped(:round))
+  expect parts(clean).size == 3 and counts(clean) == (108, 108)
 }
 
 test "a dash that stops on a corner sprouts no join" {

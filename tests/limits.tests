@@ -21,6 +21,22 @@ test "an empty mesh fits a limit of 0, and none fits a negative one" {
   expect Ribbon.new([], at_most(-1)) fails :too_many_vertices
 }
 
+test "dots that don't show fit a limit of 0, but not a negative one" {
+  dotted = Pattern { lengths: [0.0, 1.0] }
+  expect counts(Ribbon.dashed(straight(10.0), dotted, at_most(0))) == (0, 0)
+  expect Ribbon.dashed(straight(10.0), dotted, at_most(-1)) fails :too_many_vertices
+}
+
+test "a single point's dot counts toward the limit, with or without a pattern" {
+  (points, pattern) = ([point(5.0, 7.0, 2.0)], Pattern { lengths: [1.0, 1.0] })
+  enough = Style { ..capped(:round), vertex_limit: 36 }
+  short = Style { ..enough, vertex_limit: 35 }
+  expect counts(Ribbon.new(points, enough)) == (36, 36)
+  expect counts(Ribbon.dashed(points, pattern, enough)) == (36, 36)
+  expect Ribbon.new(points, short) fails :too_many_vertices
+  expect Ribbon.dashed(points, pattern, short) fails :too_many_vertices
+}
+
 test "the limit is checked last" {
   (thin, style) = ([point(0.0, 0.0, -1.0), point(10.0, 0.0, -1.0)], at_most(5))
   expect Ribbon.new(thin, style) fails :bad_width(0)

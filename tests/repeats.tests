@@ -1,6 +1,8 @@
 // Points that nearly repeat, as ordinary arithmetic makes them.
 import thick_lines { Measure, Pattern, Point, Ribbon, Style }
-import ./helpers { capped, counts, has_vertex_at, is_same, line, parts, point, square }
+import ./helpers {
+  capped, counts, expect_exact_limit, extent, has_vertex_at, is_same, line, parts, point, square,
+}
 import ./sketches { Dashing, Sketch, stretches }
 
 const closed = Style { is_closed: true }
@@ -29,6 +31,24 @@ test "a corner's point that nearly repeats keeps its own width" {
   expect ribbon.mesh().vertices.all(vertex => vertex.y >= -1.0)
 }
 
+test "a repeated point's width isn't drawn if it belongs to no segment" {
+  points = line([(0.0, 0.0), (10.0, 0.0)]) + [point(10.0, 0.0, 20.0)]
+  ribbon = Ribbon.new(points, Style { ..capped(:round), join: :round })
+  expect counts(ribbon) == (36, 36)
+  expect extent(ribbon.mesh(), vertex => vertex.x) == (-1.0, 11.0)
+  expect extent(ribbon.mesh(), vertex => vertex.y) == (-1.0, 1.0)
+}
+
+test "between points of width 0, only an exact repeat is skipped" {
+  points = line([(0.0, 0.0), (10.0, 0.0), (10.0, 1e-15), (10.0, 10.0)])
+  wide = Ribbon.new(points)
+  expect counts(wide) == (12, 8) and segment_numbers(wide) == [0, 2]
+
+  thin = Ribbon.new(points.map(at => Point { ..at, width: 0.0 }))
+  expect counts(thin) == (18, 12)
+  expect Set.of(thin.mesh().vertices.map(vertex => Int(vertex.segment))).keys() == [0, 1, 2]
+}
+
 test "a step that's tiny beside only the width, or only the line, is a segment" {
   points =
     each(line([(0.0, 0.0), (10.0, 0.0), (10.0, 1e-6)]), line([(0.0, 0.0), (1.0, 0.0), (1.0, 1e19)]))
@@ -41,6 +61,14 @@ test "a step that's tiny beside only the width, or only the line, is a segment" 
 test "tiny steps add up to a segment, since each is measured from the last point kept" {
   points = line([(-10.0, 0.0)] + List.filled_by(7, i => (0.0, 0.9e-9 * F64(i))))
   expect segment_numbers(Ribbon.new(points)) == [0, 3, 6]
+}
+
+test "a dashed ring that ends a hair from its start has the same mesh, and the same limit" {
+  (points, pattern) =
+    (square() + line([(1e-15, -1e-15)]), Pattern { lengths: [6.0, 4.0], offset: 3.0 })
+  ribbon = Ribbon.dashed(points, pattern, closed)
+  expect counts(ribbon) == (48, 32) and is_same(ribbon, Ribbon.dashed(square(), pattern, closed))
+  expect_exact_limit(points, pattern, closed)
 }
 
 test "a ring that ends on both sides of its start closes once" {
