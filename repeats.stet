@@ -6,45 +6,53 @@ part of thick_lines
 // A step is too short to count if this many of it are shorter than both the width and the line.
 const repeat_ratio = 1e9
 
-// The points that a line goes through.
-spec fn path_of(points: [Point], style: Style) -> [Point] {
+// The points that a line goes through: its own with near repeats made exact, and on a ring the
+// first again.
+spec fn path_of(points: [Point], is_closed: Bool) -> [Point] {
   require every point in points { point.is_valid() }
 
-  if amended(points, style.is_closed) is some(path) { path } else { points }
+  // Only a line with a step that's tiny beside its width is changed, and then only slightly.
+  spec given = if is_closed { around(points) } else { points }
+  claim has_tiny_step(given) or identical(result, given)
+  claim is_nudged(result, given, three_nudges(widest_of(points)))
+
+  if is_closed { return ring_path(points) }
+  if may_nearly_repeat(points) { open_path(points) } else { points }
 }
 
-// Makes near repeats exact, and gives a closed line its first point again at the end. Returns none
-// if there's neither to do, which saves a copy.
-inline fn amended(points: [Point], is_closed: Bool) -> List<Point>? {
+fn open_path(points: [Point]) -> List<Point> {
+  proved require every point in points { point.is_valid() }
+  claim is_nudged(result, points, three_nudges(widest_of(points)))
+
+  with_exact_repeats(points, length_through(points))
+}
+
+inline fn ring_path(points: [Point]) -> List<Point> {
   proved require every point in points { point.is_valid() }
 
-  // Only a line with a step that's tiny beside its width is changed, and then only slightly.
-  spec given = if is_closed and not points.is_empty() { points + [points[0]] } else { points }
   spec widest = widest_of(points)
-  claim if result is none { not is_closed }
-  claim if result is some(path) and not has_tiny_step(given) { identical(path, given) }
-  claim if result is some(path) { is_nudged(path, given, 4.0 * widest + 1e-21) }
+  claim has_tiny_step(around(points)) or identical(result, around(points))
+  claim is_nudged(result, around(points), three_nudges(widest))
 
-  prove 0.0 <= widest <= 1e19 and widest <= 4.0 * widest + 1e-21
+  prove 0.0 <= widest <= 1e19 and widest <= three_nudges(widest)
 
-  if not is_closed {
-    // A single step is the whole line, so it's never a repeat.
-    if points.size <= 2 or not may_nearly_repeat(points) { return none }
-    return with_exact_repeats(points, length_through(points))
-  }
+  given = points + points.first_items(1)
+  if not may_nearly_repeat(given) { return given }
+  length = length_through(given)
 
-  around = points + points.first_items(1)
-  if not may_nearly_repeat(around) { return around }
-  length = length_through(around)
-  open = with_exact_repeats(points, length)
+  // The first pass finds which points are one with the ring's end, so that they can move together.
+  grouped = with_exact_repeats(points, length)
 
-  // The points that close a ring are then as if given there, so they may repeat one before them.
-  closed = with_end_on_start(open, length)
+  // The second moves them onto the first point if they nearly repeat it, since that one stays put.
+  closed = with_end_on_start(grouped, length)
+
+  // The ring has to come out as if its end had been given there. The first pass would then have
+  // measured the step to the end from its new place, so the third does that.
   ring = with_exact_repeats(closed, length)
-  prove widest_of(open) <= widest and widest_of(closed) <= widest
-  prove every i in 0..points.size { ring[i].is_beside(points[i], 4.0 * widest + 1e-21) } by {
-    nudges_add_up(ring[i].x, closed[i].x, open[i].x, points[i].x, widest)
-    nudges_add_up(ring[i].y, closed[i].y, open[i].y, points[i].y, widest)
+  prove widest_of(grouped) <= widest and widest_of(closed) <= widest
+  prove every i in 0..points.size { ring[i].is_beside(points[i], three_nudges(widest)) } by {
+    nudges_add_up(ring[i].x, closed[i].x, grouped[i].x, points[i].x, widest)
+    nudges_add_up(ring[i].y, closed[i].y, grouped[i].y, points[i].y, widest)
   }
 
   ring + points.first_items(1)
@@ -59,17 +67,20 @@ fn length_through(points: [Point]) -> F64 {
   length
 }
 
-// Most lines have no step that's tiny beside their width, and those needn't be measured.
-fn may_nearly_repeat(points: [Point]) -> Bool {
+// Whether any step is tiny beside its width. A near repeat also has to be tiny beside the whole
+// line, but most lines are ruled out here, without being measured or copied.
+inline fn may_nearly_repeat(points: [Point]) -> Bool {
   proved require every point in points { point.is_valid() }
   claim if result { has_tiny_step(points) }
 
-  var kept = points.first() else return false
+  // A single step is the whole line, so it's never a repeat.
+  if points.size <= 2 { return false }
+  var kept = points[0]
   for i, point in points {
     invariant kept.is_at(points[max(i - 1, 0)]) and 0.0 <= kept.width <= widest_of(points)
 
     if point.is_at(kept) { continue }
-    if kept.is_near(point, max_magnitude) {
+    if is_tiny_step(kept, point, wider(kept.width, point.width)) {
       prove i > 0 and points[i - 1].is_beside(points[i], widest_of(points))
       return true
     }
@@ -90,7 +101,8 @@ fn with_exact_repeats(points: [Point], length: F64) -> List<Point> {
     invariant kept.is_valid() and kept.width <= widest_of(points)
     invariant is_nudged(moved, points[..i], widest_of(points)) and (i > 0 or kept.is_at(points[0]))
 
-    if not point.is_at(kept) and not kept.is_near(point, length) { kept = point }
+    width = wider(kept.width, point.width)
+    if not point.is_at(kept) and not is_near_repeat(kept, point, width, length) { kept = point }
     moved.push(point.moved_to(kept))
   }
 
@@ -104,31 +116,41 @@ fn with_end_on_start(points: [Point], length: F64) -> List<Point> {
   claim is_nudged(result, points, widest_of(points))
 
   first = points.first() else return []
-  var end = points.size, narrowest = copy first
+
+  // The points from `end` on join the first. All of them repeat a point if the narrowest does.
+  var end = points.size, least_width = first.width
   for i in reverse 1..points.size {
-    invariant i <= end <= points.size
-    invariant narrowest.is_at(first) and 0.0 <= narrowest.width <= first.width
+    invariant i <= end <= points.size and 0.0 <= least_width <= first.width
     invariant every j in i..end { points[j].is_at(points[i - 1]) }
     invariant every j in end..points.size { first.is_beside(points[j], widest_of(points)) }
 
     if points[i].is_at(points[i - 1]) { continue }
-    if not narrowest.is_near(points[i], length) { break }
-    for point in points[i..end] { narrowest.width = min(narrowest.width, point.width) }
+    if not is_near_repeat(first, points[i], wider(least_width, points[i].width), length) { break }
+    for point in points[i..end] { least_width = min(least_width, point.width) }
     end = i
   }
 
   List.filled_by(points.size, i => if i < end { points[i] } else { points[i].moved_to(first) })
 }
 
-fn Point.is_near(self, other: Point, line_length: F64) -> Bool {
-  claim if result and @is_valid() and other.is_valid() {
-    @is_beside(other, max(@width, other.width))
-  }
+fn is_near_repeat(from: Point, to: Point, width: F64, line_length: F64) -> Bool {
+  claim if result { from.is_beside(to, width) }
+
+  is_tiny_step(from, to, if line_length < width { line_length } else { width })
+}
+
+// Whether the step is shorter than a billionth of `size`.
+fn is_tiny_step(from: Point, to: Point, size: F64) -> Bool {
+  claim if result { from.is_beside(to, size) }
 
   // Every step of every line comes here, so the cheapest tests are first.
-  width = if @width > other.width { @width } else { other.width }
-  (x, y) = ((@x - other.x).abs() * repeat_ratio, (@y - other.y).abs() * repeat_ratio)
-  x < width and y < width and x.hypot(y) < min(width, line_length)
+  (x, y) = ((from.x - to.x).abs() * repeat_ratio, (from.y - to.y).abs() * repeat_ratio)
+  x < size and y < size and x.hypot(y) < size
+}
+
+// This is quicker than `max`, which has to allow for NaN.
+fn wider(a: F64, b: F64) -> F64 {
+  if a > b { a } else { b }
 }
 
 fn Point.is_at(self, other: Point) -> Bool { @x == other.x and @y == other.y }
@@ -138,6 +160,10 @@ fn Point.moved_to(self, other: Point) -> Point { Point { ..other, width: @width 
 // The two are within a billionth of `width`, in x and in y.
 spec fn Point.is_beside(self, other: Point, width: F64) -> Bool {
   (@x - other.x).abs() * 1e9 <= width and (@y - other.y).abs() * 1e9 <= width
+}
+
+spec fn around(points: [Point]) -> [Point] {
+  if points.is_empty() { points } else { points + [points[0]] }
 }
 
 spec fn widest_of(points: [Point]) -> F64 { points.map(point => point.width).max() else 0.0 }
@@ -159,8 +185,13 @@ spec fn Point.is_nudge_of(self, given: Point, width: F64) -> Bool {
   @is_valid() and @width == given.width and @is_beside(given, width)
 }
 
+// Each of a ring's three passes may move a point by a billionth of the greatest width, so in all it
+// moves by no more than a billionth of this. The fourth width allows for rounding. A billionth of
+// 1e-21 is the 1e-30 that every proof here allows for rounding near 0.
+spec fn three_nudges(widest: F64) -> F64 { 4.0 * widest + 1e-21 }
+
 proof fn nudges_add_up(a: F64, b: F64, c: F64, d: F64, width: F64) {
   require a.abs() <= 1e19, b.abs() <= 1e19, c.abs() <= 1e19, d.abs() <= 1e19, width <= 1e19
   require (a - b).abs() * 1e9 <= width, (b - c).abs() * 1e9 <= width, (c - d).abs() * 1e9 <= width
-  claim (a - d).abs() * 1e9 <= 4.0 * width + 1e-21
+  claim (a - d).abs() * 1e9 <= three_nudges(width)
 }

@@ -103,7 +103,7 @@ pub fn Ribbon.new(points: [Point], style: Style = Style {}) -> Ribbon fails Prob
 
   // The ribbon follows the points, and is joined everywhere but at the end of an open line. If they
   // never move, it has no corners.
-  spec path = path_of(points, style)
+  spec path = path_of(points, style.is_closed)
   spec moves = not moves_before(path.size - 1, path).is_empty()
   claim if succeeds {
     if moves { are_segments_of(result.segments, path) } else { result.segments.size <= 1 }
@@ -159,7 +159,7 @@ fn checked_segments(points: [Point], style: Style) -> List<Segment> fails Proble
   }
 
   claim if succeeds {
-    result.size <= points.size and are_segments_of(result, path_of(points, style))
+    result.size <= points.size and are_segments_of(result, path_of(points, style.is_closed))
   }
 
   for index, point in points {
@@ -173,11 +173,9 @@ fn checked_segments(points: [Point], style: Style) -> List<Segment> fails Proble
 fn segments_of(points: [Point], is_closed: Bool) -> List<Segment> {
   proved require every point in points { point.is_valid() }
 
-  if amended(points, is_closed) is some(path) {
-    segments_between(path)
-  } else {
-    segments_between(points)
-  }
+  if is_closed { return segments_between(ring_path(points)) }
+  if may_nearly_repeat(points) { return segments_between(open_path(points)) }
+  segments_between(points)
 }
 
 fn Ribbon.counted(
