@@ -6,7 +6,8 @@ pub module
 
 must only panic explicitly
 
-part repeats, segments, corners, caps, patterns, dashes, rulers, meshes
+part repeats, segments, corners, caps, rulers, meshes
+part dashes, patterns, landings, runs, parts
 part layout, miters, fractions, rounding
 
 import math { ExactSum, pi }

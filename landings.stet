@@ -1,0 +1,20 @@
+// The rule for near misses: a dot or a dash's end that all but meets a corner, or the line's end,
+// lands exactly on it.
+
+part of thick_lines
+
+// A mark is a dot, or a dash's start or end, and a place is a corner or the line's end. A mark is
+// on a place if it misses by less than this share of the distance along to there.
+const max_miss = 1e-12
+
+fn is_before(mark: F64, place: F64) -> Bool { mark < place - place * max_miss }
+
+fn is_after(mark: F64, place: F64) -> Bool { mark > place + place * max_miss }
+
+fn is_on(mark: F64, place: F64) -> Bool { not is_before(mark, place) and not is_after(mark, place) }
+
+// Where a mark is drawn, as a distance along the line.
+fn Segment.landing(self, mark: F64) -> F64 {
+  if is_on(mark, @end.along) { return @end.along }
+  if is_on(mark, @start.along) { @start.along } else { mark }
+}

@@ -1,0 +1,67 @@
+// Plans which dashes fall on each segment, and counts their vertices, without making any of them.
+
+part of thick_lines
+
+// The dashes `first..end` have a part on one segment. If the last of them goes on around the
+// corner, the run is joined.
+type Run { first: Size, end: Size, is_joined: Bool } where first <= end <= max_vertices
+
+spec fn parts_in(runs: [Run]) -> Int { runs.sum(run => run.end - run.first) }
+
+fn runs_on(segments: [Segment], dashes: Dashes, is_closed: Bool) -> List<Run> {
+  claim result.size == segments.size
+
+  var runs = List<Run>(), started: Size = 1, is_joined = dashes.first.end > 0.0
+  for i, segment in segments {
+    first = if is_joined { started - 1 } else { started }
+    started = dashes.count_while(started, start => is_before(start, segment.end.along))
+    is_joined = is_after(dashes.at(started - 1).end, segment.end.along)
+    run = Run { first, end: started, is_joined }
+    runs.push(
+      if i + 1 < segments.size { run } else { run.ending_at(segment.end.along, dashes, is_closed) }
+    )
+  }
+
+  runs
+}
+
+// The last segment's run is joined only where a ring closes. It also takes a dot at its very end,
+// which any other would leave for the later segment.
+fn Run.ending_at(self, total: F64, dashes: Dashes, is_closed: Bool) -> Run {
+  proved require 1 <= @end <= max_vertices
+
+  opening = dashes.at(1)
+  leaves_start = dashes.first.end > 0.0 or (opening.start == 0.0 and not opening.is_dot)
+  reaches_end = @first < @end and not is_before(dashes.at(@end - 1).end, total)
+  if is_closed and reaches_end and leaves_start { return Run { ..self, is_joined: true } }
+
+  // A ring's first dot is the only one where it closes, even if that dot is a hair late.
+  if is_closed and opening.is_dot and is_on(total + opening.start, total) {
+    return Run { ..self, is_joined: false }
+  }
+
+  // Several may start on the end, if they and their gaps are tiny. Only the last can be longer.
+  end = dashes.count_while(@end, start => not is_after(start, total))
+  only_touches = end > @end and not dashes.at(end - 1).is_dot
+  Run { first: @first, end: if only_touches { end - 1 } else { end }, is_joined: false }
+}
+
+// Counts the vertices before any part is cut, since the parts of a fine pattern could fill memory.
+// The count is exact, because a joint doesn't depend on the lengths beside it.
+fn is_allowed(segments: [Segment], runs: [Run], style: Style) -> Bool {
+  proved require runs.size == segments.size and style.is_valid()
+  claim if result { parts_in(runs) * body_vertices <= style.vertex_limit }
+
+  capped = style.segment_vertices(none)
+  var count = 0
+  for i, run in runs {
+    invariant parts_in(runs[..i]) * body_vertices <= count <= max_vertices
+
+    if run.first == run.end { continue }
+    corner: Corner? = if run.is_joined { corner_after(segments, i, style) } else { none }
+    count += (run.end - run.first - 1) * capped + style.segment_vertices(corner)
+    if count > max_vertices { return false }
+  }
+
+  style.allows(count)
+}
