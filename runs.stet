@@ -18,32 +18,43 @@ fn runs_on(segments: [Segment], dashes: Dashes, is_closed: Bool) -> List<Run> {
     is_joined = is_after(dashes.at(started - 1).end, segment.end.along)
     run = Run { first, end: started, is_joined }
     runs.push(
-      if i + 1 < segments.size { run } else { run.ending_at(segment.end.along, dashes, is_closed) }
+      if i + 1 < segments.size {
+        run
+      } else if is_closed {
+        run.ending_ring(segment.end.along, dashes)
+      } else {
+        run.ending_line(segment.end.along, dashes)
+      }
     )
   }
 
   runs
 }
 
-// The last segment's run is joined only where a ring closes. It also takes a dot at its very end,
-// which any other would leave for the later segment.
-fn Run.ending_at(self, total: F64, dashes: Dashes, is_closed: Bool) -> Run {
-  proved require 1 <= @end <= max_vertices
-
-  opening = dashes.at(1)
-  leaves_start = dashes.first.end > 0.0 or (opening.start == 0.0 and not opening.is_dot)
-  reaches_end = @first < @end and not is_before(dashes.at(@end - 1).end, total)
-  if is_closed and reaches_end and leaves_start { return Run { ..self, is_joined: true } }
-
-  // A ring's first dot is the only one where it closes, even if that dot is a hair late.
-  if is_closed and opening.is_dot and is_on(total + opening.start, total) {
-    return Run { ..self, is_joined: false }
-  }
-
+// The last run of a line isn't joined. It takes a dot at its very end, which any other run would
+// leave for the later segment.
+fn Run.ending_line(self, total: F64, dashes: Dashes) -> Run {
   // Several may start on the end, if they and their gaps are tiny. Only the last can be longer.
   end = dashes.count_while(@end, start => not is_after(start, total))
   only_touches = end > @end and not dashes.at(end - 1).is_dot
   Run { first: @first, end: if only_touches { end - 1 } else { end }, is_joined: false }
+}
+
+// A ring ends as a line does, unless something at its start meets its end. A dash there is joined
+// to one that reaches the end, and a dot there is drawn in place of any on the end.
+fn Run.ending_ring(self, perimeter: F64, dashes: Dashes) -> Run {
+  reaches_end = @first < @end and not is_before(dashes.at(@end - 1).end, perimeter)
+  if reaches_end and dashes.has_dash_from_start() { return Run { ..self, is_joined: true } }
+  if dashes.has_dot_on_start(perimeter) { return Run { ..self, is_joined: false } }
+  @ending_line(perimeter, dashes)
+}
+
+fn Dashes.has_dash_from_start(self) -> Bool {
+  @first.end > 0.0 or (@at(1).start == 0.0 and not @at(1).is_dot)
+}
+
+fn Dashes.has_dot_on_start(self, perimeter: F64) -> Bool {
+  @at(1).is_dot and is_where_ring_closes(@at(1).start, perimeter)
 }
 
 // Counts the vertices before any part is cut, since the parts of a fine pattern could fill memory.
