@@ -110,7 +110,7 @@ These cover rings and dashes too, unless they name `Ribbon.new`. [Where the proo
 - Apart from running out of memory, the package's own code can panic only if that check fails, or one that a turn is at most half a circle.
 - `add` keeps every vertex and triangle that the mesh had, and adds just those that `mesh` would build, renumbered. If it fails, nothing changes. `reserve` changes nothing, and `clear` leaves nothing.
 - A number that's out of range is refused, and so is a pattern of only zeros. The failure names the first thing that's wrong.
-- No ribbon has more vertices than its `vertex_limit`. Even for a line that it then refuses, `Ribbon.dashed` cuts no more pieces of dashes than a sixth of that limit. That the rest of a refusal is quick is only tested, and its memory was measured by hand.
+- No ribbon has more vertices than its `vertex_limit`. Even for a line that it then refuses, `Ribbon.dashed` cuts no more parts of dashes than a sixth of that limit. That the rest of a refusal is quick is only tested, and its memory was measured by hand.
 - Good input can only be refused for too many vertices. `Ribbon.new` always accepts a line whose limit has room for `round_steps` + 6 vertices at each point, and at one more. With the default limit, that's 195 million points with the default `round_steps`, or 65,000 with any. That every other line that fits is accepted is only tested.
 
 ### Following your line

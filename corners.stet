@@ -254,8 +254,8 @@ fn rim_vertex(before: Section, after: Section, side: Side, arc: Arc, step: Int) 
   proved require 0 < step < arc.steps
   claim result.fits_f32()
 
-  part = F64(step) / F64(arc.steps)
-  radius = before.radius + (after.radius - before.radius) * part
+  share = F64(step) / F64(arc.steps)
+  radius = before.radius + (after.radius - before.radius) * share
   prove radius.abs() <= 1.1e19
   offset = arc.point(step) * radius
   on_rim = before.vertex(offset.y, side.sign * offset.x)

@@ -25,7 +25,7 @@ pub fn Ribbon.dashed(points: [Point], pattern: Pattern, style: Style = Style {})
   claim if succeeds { are_in_order(result.segments) }
   spec path = path_of(points, style.is_closed)
   claim if succeeds and not moves_before(path.size - 1, path).is_empty() {
-    every piece in result.segments { piece.is_on(path) }
+    every part in result.segments { part.keeps_to(path) }
   }
 
   // Its length is the whole line's, with the gaps.
@@ -47,7 +47,7 @@ pub fn Ribbon.dashed(points: [Point], pattern: Pattern, style: Style = Style {})
     else return Ribbon.counted(style, length, [], [])
 
   runs = runs_on(segments, dashes, style.is_closed)
-  if not is_allowed(segments, runs, style) { fail Problem.too_many_vertices }
+  if not style.allows(planned_vertices(segments, runs, style)) { fail Problem.too_many_vertices }
   (parts, joins) = cut(segments, runs, dashes)
   corners = List<Corner?>.filled_by(parts.size, i => {
     if joins[i] { corner_after(parts, i, style) } else { none }

@@ -23,9 +23,9 @@ fn cut(segments: [Segment], runs: [Run], dashes: Dashes) -> (List<Segment>, List
       (from, to) = (segments[i].landing(dash.start), segments[i].landing(dash.end))
 
       // Rounding could otherwise turn a tiny gap into an overlap.
-      piece = segments[i].part_between(if from > drawn { from } else { drawn }, to)
-      drawn = piece.end.along
-      parts.push(piece)
+      part = segments[i].part_between(if from > drawn { from } else { drawn }, to)
+      drawn = part.end.along
+      parts.push(part)
       joins.push(run.is_joined and index + 1 == run.end)
     }
   }
@@ -34,11 +34,11 @@ fn cut(segments: [Segment], runs: [Run], dashes: Dashes) -> (List<Segment>, List
 }
 
 spec fn are_cut_from(parts: [Segment], segments: [Segment]) -> Bool {
-  every piece in parts {
+  every part in parts {
     any whole in segments {
-      whole.has_section(piece.start)
-        and whole.has_section(piece.end)
-        and piece.end.along <= whole.end.along
+      whole.has_section(part.start)
+        and whole.has_section(part.end)
+        and part.end.along <= whole.end.along
     }
   }
 }
@@ -94,9 +94,9 @@ spec fn are_in_order(parts: [Segment]) -> Bool {
 }
 
 // Both ends have one segment's number and direction, and are between its points in x, y and width.
-spec fn Segment.is_on(self, path: [Point]) -> Bool {
+spec fn Segment.keeps_to(self, path: [Point]) -> Bool {
   any whole: Segment {
-    whole.is_between(path) and whole.has_section(@start) and whole.has_section(@end)
+    whole.is_move_in(path) and whole.has_section(@start) and whole.has_section(@end)
   }
 }
 

@@ -14,8 +14,8 @@ fn runs_on(segments: [Segment], dashes: Dashes, is_closed: Bool) -> List<Run> {
   var runs = List<Run>(), started: Size = 1, is_joined = dashes.first.end > 0.0
   for i, segment in segments {
     first = if is_joined { started - 1 } else { started }
-    started = dashes.count_while(started, start => is_before(start, segment.end.along))
-    is_joined = is_after(dashes.at(started - 1).end, segment.end.along)
+    started = dashes.count_while(started, start => lands_before(start, segment.end.along))
+    is_joined = lands_after(dashes.at(started - 1).end, segment.end.along)
     run = Run { first, end: started, is_joined }
     runs.push(
       if i + 1 < segments.size {
@@ -35,7 +35,7 @@ fn runs_on(segments: [Segment], dashes: Dashes, is_closed: Bool) -> List<Run> {
 // leave for the later segment.
 fn Run.ending_line(self, total: F64, dashes: Dashes) -> Run {
   // Several may start on the end, if they and their gaps are tiny. Only the last can be longer.
-  end = dashes.count_while(@end, start => not is_after(start, total))
+  end = dashes.count_while(@end, start => not lands_after(start, total))
   only_touches = end > @end and not dashes.at(end - 1).is_dot
   Run { first: @first, end: if only_touches { end - 1 } else { end }, is_joined: false }
 }
@@ -43,7 +43,7 @@ fn Run.ending_line(self, total: F64, dashes: Dashes) -> Run {
 // A ring ends as a line does, unless something at its start meets its end. A dash there is joined
 // to one that reaches the end, and a dot there is drawn in place of any on the end.
 fn Run.ending_ring(self, perimeter: F64, dashes: Dashes) -> Run {
-  reaches_end = @first < @end and not is_before(dashes.at(@end - 1).end, perimeter)
+  reaches_end = @first < @end and not lands_before(dashes.at(@end - 1).end, perimeter)
   if reaches_end and dashes.has_dash_from_start() { return Run { ..self, is_joined: true } }
   if dashes.has_dot_on_start(perimeter) { return Run { ..self, is_joined: false } }
   @ending_line(perimeter, dashes)
@@ -54,14 +54,15 @@ fn Dashes.has_dash_from_start(self) -> Bool {
 }
 
 fn Dashes.has_dot_on_start(self, perimeter: F64) -> Bool {
-  @at(1).is_dot and is_where_ring_closes(@at(1).start, perimeter)
+  @at(1).is_dot and lands_where_ring_closes(@at(1).start, perimeter)
 }
 
 // Counts the vertices before any part is cut, since the parts of a fine pattern could fill memory.
-// The count is exact, because a joint doesn't depend on the lengths beside it.
-fn is_allowed(segments: [Segment], runs: [Run], style: Style) -> Bool {
+// The count is exact, because a joint doesn't depend on the lengths beside it, but it stops once
+// it's past `max_vertices`.
+fn planned_vertices(segments: [Segment], runs: [Run], style: Style) -> Int {
   proved require runs.size == segments.size and style.is_valid()
-  claim if result { parts_in(runs) * body_vertices <= style.vertex_limit }
+  claim if result <= max_vertices { parts_in(runs) * body_vertices <= result }
 
   capped = style.segment_vertices(none)
   var count = 0
@@ -71,8 +72,8 @@ fn is_allowed(segments: [Segment], runs: [Run], style: Style) -> Bool {
     if run.first == run.end { continue }
     corner: Corner? = if run.is_joined { corner_after(segments, i, style) } else { none }
     count += (run.end - run.first - 1) * capped + style.segment_vertices(corner)
-    if count > max_vertices { return false }
+    if count > max_vertices { return count }
   }
 
-  style.allows(count)
+  count
 }

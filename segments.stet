@@ -64,7 +64,7 @@ spec fn moves_before(end: Int, points: [Point]) -> [Int] {
 
 // Each segment joins its own two points, and starts where the one before it ended.
 spec fn is_chain_on(segments: [Segment], points: [Point]) -> Bool {
-  every segment in segments { segment.is_between(points) }
+  every segment in segments { segment.is_move_in(points) }
     and (segments.is_empty() or segments[0].start.along == 0.0)
     and every i in 1..segments.size {
       (before, after) = (segments[i - 1].end, segments[i].start)
@@ -72,7 +72,8 @@ spec fn is_chain_on(segments: [Segment], points: [Point]) -> Bool {
     }
 }
 
-spec fn Segment.is_between(self, points: [Point]) -> Bool {
+// The segment leads from the point that has its number to the next.
+spec fn Segment.is_move_in(self, points: [Point]) -> Bool {
   index = @start.segment
   if index + 1 >= points.size { return false }
   (from, to) = (points[index], points[index + 1])

@@ -91,10 +91,10 @@ fn join(bend: Bend) -> Polygon {
 
   center = vertex_of(bend.before, bend.before.length, 0.0)
   [center] + List.filled_by(steps + 1, step => {
-    part = F64(step) / F64(steps)
+    share = F64(step) / F64(steps)
     across =
-      bend.outside() * (bend.before.to.width * (1.0 - part) + bend.after.from.width * part) / 2.0
-    angle = bend.before.heading + pi / 2.0 + bend.turn * part
+      bend.outside() * (bend.before.to.width * (1.0 - share) + bend.after.from.width * share) / 2.0
+    angle = bend.before.heading + pi / 2.0 + bend.turn * share
     Vertex {
       ..center,
       x: center.x + across * angle.cos(),
@@ -243,9 +243,9 @@ test "no trim or taper makes a line thinner than its narrowest point" (sketch: S
   mesh = Ribbon.new(points, sketch.style()).mesh()
   radius = (points.map(at => at.width).min() else panic("a sketch has a point")) / 2.0
   for stretch in stretches(points) {
-    for part in [0.0013, 0.1371, 0.5023, 0.8617, 0.9989] {
+    for share in [0.0013, 0.1371, 0.5023, 0.8617, 0.9989] {
       for side in [-0.9991, -0.4703, 0.4703, 0.9991] {
-        sample = vertex_of(stretch, part * stretch.length, side * radius)
+        sample = vertex_of(stretch, share * stretch.length, side * radius)
         expect layers_at(mesh, sample.x, sample.y) > 0
       }
     }

@@ -5,7 +5,7 @@ import ./helpers { area, counts, has_clockwise_triangle, parts, point }
 import ./sketches { Dashing, Sketch, Stretch, stretches }
 
 // A dash's part of one stretch, by its distances along the whole line.
-data Piece { stretch: Stretch, from: F64, to: F64 }
+data Part { stretch: Stretch, from: F64, to: F64 }
 
 // The ends of every dash from before the line to past it.
 fn spans_of(dashing: Dashing, total: F64) -> List<(F64, F64)> {
@@ -32,19 +32,19 @@ fn landed(mark: F64, all: [Stretch]) -> F64 {
   places.first_where(place => (mark - place).abs() < 1e-12 * place) else mark
 }
 
-fn pieces_of(all: [Stretch], start: F64, end: F64, total: F64) -> List<Piece> {
+fn parts_between(all: [Stretch], start: F64, end: F64, total: F64) -> List<Part> {
   if start == end {
     stretch = all.last_where(later => later.along <= start) else return []
-    return if start <= total { [Piece { stretch, from: start, to: start }] } else { [] }
+    return if start <= total { [Part { stretch, from: start, to: start }] } else { [] }
   }
 
   all
-    .map(stretch => Piece {
+    .map(stretch => Part {
       stretch,
       from: max(start, stretch.along),
       to: min(end, stretch.along + stretch.length),
     })
-    .filter(piece => piece.from < piece.to)
+    .filter(part => part.from < part.to)
 }
 
 fn point_at(stretch: Stretch, along: F64) -> Point {
@@ -53,13 +53,12 @@ fn point_at(stretch: Stretch, along: F64) -> Point {
   point(a.x + (b.x - a.x) * share, a.y + (b.y - a.y) * share, a.width + (b.width - a.width) * share)
 }
 
-fn is_dot(dash: [Piece]) -> Bool { dash[0].from == dash[0].to }
+fn is_dot(dash: [Part]) -> Bool { dash[0].from == dash[0].to }
 
 // The places of a dash's vertices, with their `across`, and its mesh. A dot is turned to face along
 // its stretch.
-fn drawn(dash: [Piece], style: Style) -> (List<(F64, F64, F64)>, Mesh) {
-  points =
-    dash.flat_map(piece => [piece.from, piece.to].map(along => point_at(piece.stretch, along)))
+fn drawn(dash: [Part], style: Style) -> (List<(F64, F64, F64)>, Mesh) {
+  points = dash.flat_map(part => [part.from, part.to].map(along => point_at(part.stretch, along)))
   mesh = Ribbon.new(points, style).mesh()
   (center, turn) = (points[0], if is_dot(dash) { dash[0].stretch.heading } else { 0.0 })
   places = mesh.vertices.map(vertex => {
@@ -82,15 +81,15 @@ fn expect_model(points: [Point], dashing: Dashing, style: Style, scale: F64 = 1.
   shows_dots = (style.start_cap, style.end_cap) != (:butt, :butt)
   var dashes = spans_of(dashing, total)
     .map(((start, end)) => (landed(start * scale, all), landed(end * scale, all)))
-    .map(((start, end)) => pieces_of(all, start, end, total))
+    .map(((start, end)) => parts_between(all, start, end, total))
     .filter(dash => not dash.is_empty() and (shows_dots or not is_dot(dash)))
 
-  var pieces = dashes.flat_map(dash => dash), is_solid = false
-  if style.is_closed and pieces.first()?.from == 0.0 and pieces.last()?.to == total {
+  var modeled = dashes.flat_map(dash => dash), is_solid = false
+  if style.is_closed and modeled.first()?.from == 0.0 and modeled.last()?.to == total {
     match (is_dot(dashes[0]), is_dot(dashes[dashes.size - 1])) {
       (true, true) => {
         _ = dashes.pop()
-        _ = pieces.pop()
+        _ = modeled.pop()
       }
       (false, false) if dashes.size == 1 => is_solid = true
       (false, false) => {
@@ -104,10 +103,10 @@ fn expect_model(points: [Point], dashing: Dashing, style: Style, scale: F64 = 1.
   ribbon = Ribbon.dashed(points, dashing.pattern(scale), style)
   unit = if style.along is :fraction { total } else { 1.0 }
   expect parts(ribbon)
-    == pieces.map(piece => (Int(piece.stretch.segment), piece.from / unit, piece.to / unit))
+    == modeled.map(part => (Int(part.stretch.segment), part.from / unit, part.to / unit))
 
   // In a solid line, a sliver of a dash would be a near repeat, so the model can't draw one.
-  if pieces.any(piece => 0.0 < piece.to - piece.from < 1e-6) { return }
+  if modeled.any(part => 0.0 < part.to - part.from < 1e-6) { return }
   alone = dashes.map(dash => drawn(dash, Style { ..style, is_closed: is_solid }))
   var places = alone.flat_map(one => one.0)
   expect counts(ribbon) == (places.size, alone.sum(one => Int(one.1.triangles.size)))

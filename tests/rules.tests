@@ -73,10 +73,10 @@ test "a tapered line covers its center, and no triangle is folded over" (sketch:
   for i in 1..points.size {
     (from, to) = (points[i - 1], points[i])
     if length(from, to) == 0.0 or from.width + to.width == 0.0 { continue }
-    for part in [0.03, 0.51, 0.97] {
+    for share in [0.03, 0.51, 0.97] {
       for side in [1e-5, -1e-5] {
         (dx, dy) = (to.x - from.x, to.y - from.y)
-        expect layers_at(mesh, from.x + dx * part - dy * side, from.y + dy * part + dx * side) > 0
+        expect layers_at(mesh, from.x + dx * share - dy * side, from.y + dy * share + dx * side) > 0
       }
     }
   }
