@@ -34,6 +34,10 @@ fn corner_after(segments: [Segment], i: Size, style: Style) -> Corner {
   corner_between(segments[i], segments[index_after(i, segments.size)], style)
 }
 
+spec fn Ribbon.next(self, i: Int) -> Int {
+  if i + 1 == @segments.size { 0 } else { i + 1 }
+}
+
 spec fn are_corners_of(corners: [Corner?], segments: [Segment], style: Style) -> Bool {
   corners.size == segments.size and every i in 0..corners.size {
     next = if i + 1 == segments.size { 0 } else { i + 1 }

@@ -16,6 +16,33 @@ spec fn Mesh.has_added(self, before: Mesh, vertices: [Vertex], faces: [Face]) ->
   identical(@vertices, before.vertices + vertices) and @faces() == before.faces() + faces
 }
 
+// What the first `done` segments add to a mesh, with their joints and caps. A start cap is counted
+// with the segment before it, but built with its own.
+spec fn Ribbon.vertices_before(self, done: Int) -> Int {
+  if done >= @segments.size { return @vertex_count }
+  if done <= 0 { return 0 }
+  @head_vertices(0) + vertices_for(@corners[..done], @style) - @head_vertices(done)
+}
+
+spec fn Ribbon.triangles_before(self, done: Int) -> Int {
+  if done >= @segments.size { return @triangle_count }
+  if done <= 0 { return 0 }
+  @head_triangles(0) + triangles_for(@corners[..done], @style) - @head_triangles(done)
+}
+
+// The size of segment i's start cap, if it has one.
+spec fn Ribbon.head_vertices(self, i: Int) -> Int {
+  require 0 <= i < @segments.size
+
+  if @corner_before(i) is none { @style.cap_vertices(:start) } else { 0 }
+}
+
+spec fn Ribbon.head_triangles(self, i: Int) -> Int {
+  require 0 <= i < @segments.size
+
+  if @corner_before(i) is none { @style.cap_triangles(:start) } else { 0 }
+}
+
 // The vertices of the first `done` segments, with their joints and caps.
 spec fn Ribbon.vertices_until(self, done: Int) -> [Vertex] {
   if done <= 0 or done > @segments.size { return [] }

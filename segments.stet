@@ -95,6 +95,14 @@ spec fn spans(direction: Vec2<F64>, length: F64, offset: Vec2<F64>) -> Bool {
     and (direction.y * length - offset.y).abs() <= 1e-14 * length + 1e-30
 }
 
+fn segments_of(points: [Point], is_closed: Bool) -> List<Segment> {
+  proved require every point in points { point.is_valid() }
+
+  if is_closed { return segments_between(ring_path(points)) }
+  if may_nearly_repeat(points) { return segments_between(open_path(points)) }
+  segments_between(points)
+}
+
 // A point that repeats the one before it has no direction, so it makes no segment.
 fn segments_between(points: [Point]) -> List<Segment> {
   proved require every point in points { point.is_valid() }
