@@ -7,24 +7,14 @@ fn Style.check(self) fails Problem {
   if @round_steps < 2 { fail :bad_round_steps }
 }
 
-fn checked_segments(points: [Point], style: Style) -> List<Segment> fails Problem {
-  proved require style.is_valid()
+fn check_points(points: [Point]) fails Problem {
   claim succeeds == every point in points { point.is_valid() }
-  claim if fails problem { problem.is_first_in(points, style) }
-  claim if succeeds {
-    identical(result, segments_of(points, style.is_closed)) and has_true_length(result)
-  }
-
-  claim if succeeds {
-    result.size <= points.size and are_segments_of(result, path_of(points, style.is_closed))
-  }
+  claim if fails problem { problem.names_first_bad_point(points) }
 
   for index, point in points {
     if not point.has_valid_position() { fail :bad_position(index) }
     if not point.has_valid_width() { fail :bad_width(index) }
   }
-
-  segments_of(points, style.is_closed)
 }
 
 // Any comparison with NaN is false, so these refuse it too.
@@ -47,12 +37,16 @@ spec fn Problem.is_first_in(self, points: [Point], style: Style) -> Bool {
   match self {
     :bad_miter_limit => not (1.0 <= style.miter_limit <= 1e19)
     :bad_round_steps => 1.0 <= style.miter_limit <= 1e19 and style.round_steps < 2
-    :bad_position(i) => is_first_bad_point(points, style, i) and not points[i].is_in_range()
-    :bad_width(i) => is_first_bad_point(points, style, i) and points[i].is_in_range()
+    :bad_position(_) | :bad_width(_) => style.is_valid() and @names_first_bad_point(points)
     :too_many_vertices => style.is_valid() and every point in points { point.is_valid() }
   }
 }
 
-spec fn is_first_bad_point(points: [Point], style: Style, index: Int) -> Bool {
-  style.is_valid() and points.find_where(point => not point.is_valid()) == index
+spec fn Problem.names_first_bad_point(self, points: [Point]) -> Bool {
+  first = points.find_where(point => not point.is_valid())
+  match self {
+    :bad_position(i) => first == i and not points[i].is_in_range()
+    :bad_width(i) => first == i and points[i].is_in_range()
+    :bad_miter_limit | :bad_round_steps | :too_many_vertices => false
+  }
 }

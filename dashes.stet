@@ -30,7 +30,7 @@ pub fn Ribbon.dashed(points: [Point], pattern: Pattern, style: Style = Style {})
 
   // Its length is the whole line's, with the gaps.
   claim if succeeds {
-    result.length == length_of(segments_of(points, style.is_closed))
+    result.length == length_of(center_line(points, style.is_closed))
   }
 
   // Parts are what could fill memory, so no more are made than the limit has room for.
@@ -40,7 +40,8 @@ pub fn Ribbon.dashed(points: [Point], pattern: Pattern, style: Style = Style {})
   pattern.check()
   pairs = pattern.pairs()
   if pairs.all(((_, gap)) => gap == 0.0) { return Ribbon.new(points, style) }
-  segments = checked_segments(points, style)
+  check_points(points)
+  segments = center_line(points, style.is_closed)
   if segments.is_empty() { return Ribbon.new(points, style) }
   length = length_of(segments)
   dashes = Dashes.of(pairs, pattern.offset, style.has_cap())

@@ -95,8 +95,11 @@ spec fn spans(direction: Vec2<F64>, length: F64, offset: Vec2<F64>) -> Bool {
     and (direction.y * length - offset.y).abs() <= 1e-14 * length + 1e-30
 }
 
-fn segments_of(points: [Point], is_closed: Bool) -> List<Segment> {
+// The segments of a whole line, once its near repeats are exact and any ring is closed.
+fn center_line(points: [Point], is_closed: Bool) -> List<Segment> {
   proved require every point in points { point.is_valid() }
+  claim result.size <= points.size and has_true_length(result)
+  claim are_segments_of(result, path_of(points, is_closed))
 
   if is_closed { return segments_between(ring_path(points)) }
   if may_nearly_repeat(points) { return segments_between(open_path(points)) }

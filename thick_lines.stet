@@ -122,11 +122,12 @@ pub fn Ribbon.new(points: [Point], style: Style = Style {}) -> Ribbon fails Prob
   }
 
   claim if succeeds {
-    result.length == length_of(segments_of(points, style.is_closed))
+    result.length == length_of(center_line(points, style.is_closed))
   }
 
   style.check()
-  var segments = checked_segments(points, style)
+  check_points(points)
+  var segments = center_line(points, style.is_closed)
   is_ring = style.is_closed and not segments.is_empty()
   if segments.is_empty()
       and style.has_cap()
