@@ -34,13 +34,17 @@ fn corner_after(segments: [Segment], i: Size, style: Style) -> Corner {
   corner_between(segments[i], segments[index_after(i, segments.size)], style)
 }
 
-spec fn Ribbon.next(self, i: Int) -> Int {
-  if i + 1 == @segments.size { 0 } else { i + 1 }
+// Which segment follows segment i, as every claim states it. It doesn't call `index_after`, since
+// it's what checks that.
+spec fn next_in(segments: [Segment], i: Int) -> Int {
+  if i + 1 == segments.size { 0 } else { i + 1 }
 }
+
+spec fn Ribbon.next(self, i: Int) -> Int { next_in(@segments, i) }
 
 spec fn are_corners_of(corners: [Corner?], segments: [Segment], style: Style) -> Bool {
   corners.size == segments.size and every i in 0..corners.size {
-    next = if i + 1 == segments.size { 0 } else { i + 1 }
+    next = next_in(segments, i)
     if corners[i] is some(corner) { corner.suits(segments[i], segments[next], style) } else { true }
   }
 }

@@ -10,7 +10,7 @@ fn Ribbon.counted(
 ) -> Ribbon fails Problem {
   proved require style.is_valid() and are_corners_of(corners, segments, style)
   proved require are_within(segments, length)
-  claim fails == (vertices_for(corners, style) > min(style.vertex_limit, max_vertices))
+  claim fails == (vertices_for(corners, style) > style.most_vertices())
   claim if fails problem { problem is :too_many_vertices }
   claim if succeeds {
     identical(result.style, style)
@@ -40,6 +40,10 @@ fn Ribbon.counted(
 fn Style.allows(self, vertex_count: Int) -> Bool {
   vertex_count <= @vertex_limit and vertex_count <= max_vertices
 }
+
+// The vertex limit, as every claim states it. It doesn't call `allows`, since it's what checks
+// that.
+spec fn Style.most_vertices(self) -> Int { min(@vertex_limit, 1 << 32) }
 
 // Counts a segment's body, and what comes between it and the next: a joint, or else two caps.
 fn Style.segment_vertices(self, corner: Corner?) -> Int {

@@ -34,7 +34,7 @@ pub fn Ribbon.dashed(points: [Point], pattern: Pattern, style: Style = Style {})
   }
 
   // Parts are what could fill memory, so no more are made than the limit has room for.
-  claim before cut(_, planned, _) { parts_in(planned) * body_vertices <= style.vertex_limit }
+  claim before cut(_, planned, _) { parts_in(planned) * body_vertices <= style.most_vertices() }
 
   style.check()
   pattern.check()

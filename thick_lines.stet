@@ -87,7 +87,7 @@ pub type Ribbon {
   claim @style.is_valid()
   claim are_corners_of(@corners, @segments, @style)
   claim are_within(@segments, @length)
-  claim @vertex_count <= max_vertices and @vertex_count <= @style.vertex_limit
+  claim @vertex_count <= @style.most_vertices()
   claim @has_true_counts()
 
 // Checks a line, and decides each of its corners.
@@ -96,7 +96,7 @@ pub fn Ribbon.new(points: [Point], style: Style = Style {}) -> Ribbon fails Prob
   // at each point, and for one more.
   spec is_valid = style.is_valid() and every point in points { point.is_valid() }
   claim if not is_valid { fails }
-  spec room = min(style.vertex_limit, 1 << 32)
+  spec room = style.most_vertices()
   claim if is_valid and (points.size + 1) * (Int(style.round_steps) + 6) <= room { succeeds }
   claim if is_valid and points.size <= 65_000 and room == 1 << 32 { succeeds }
   claim if succeeds { identical(result.style, style) }
