@@ -72,23 +72,3 @@ spec fn vertices_for(corners: [Corner?], style: Style) -> Int {
 spec fn triangles_for(corners: [Corner?], style: Style) -> Int {
   corners.sum(corner => style.segment_triangles(corner))
 }
-
-// A joint is at most half a circle, and only the last segment can have two caps in place of one.
-proof fn solid_line_is_limited(corners: [Corner?], style: Style) {
-  require style.is_valid()
-  require every i, corner in corners {
-    if corner is some(joined) {
-      joined.joint.steps() <= style.round_steps
-    } else {
-      i + 1 == corners.size
-    }
-  }
-
-  decreases corners.size
-
-  spec most = Int(style.round_steps) + body_vertices
-  spec is_open = not corners.is_empty() and corners[corners.size - 1] is none
-  claim vertices_for(corners, style) <= corners.size * most + if is_open { most } else { 0 }
-
-  if not corners.is_empty() { solid_line_is_limited(corners[..corners.size - 1], style) }
-}

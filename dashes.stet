@@ -24,7 +24,7 @@ pub fn Ribbon.dashed(points: [Point], pattern: Pattern, style: Style = Style {})
   // Whatever the pattern, no stretch is drawn twice, and every part keeps to its own segment.
   claim if succeeds { are_in_order(result.segments) }
   spec path = path_of(points, style.is_closed)
-  claim if succeeds and not moves_before(path.size - 1, path).is_empty() {
+  claim if succeeds and has_move(path) {
     every part in result.segments { part.keeps_to(path) }
   }
 

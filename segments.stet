@@ -62,6 +62,8 @@ spec fn moves_before(end: Int, points: [Point]) -> [Int] {
   moves_before(end - 1, points) + if from.x == to.x and from.y == to.y { [] } else { [end - 1] }
 }
 
+spec fn has_move(points: [Point]) -> Bool { not moves_before(points.size - 1, points).is_empty() }
+
 // Each segment joins its own two points, and starts where the one before it ended.
 spec fn is_chain_on(segments: [Segment], points: [Point]) -> Bool {
   every segment in segments { segment.is_move_in(points) }

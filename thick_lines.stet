@@ -8,7 +8,7 @@ must only panic explicitly
 
 part checks, repeats, segments, corners, caps, counts, building, rulers, meshes
 part dashes, patterns, landings, runs, parts
-part layout, miters, fractions, rounding
+part solid_proofs, layout, miters, fractions, rounding
 
 import math { ExactSum, pi }
 import vectors { Vec2, vec2 }
@@ -92,37 +92,13 @@ pub type Ribbon {
 
 // Checks a line, and decides each of its corners.
 pub fn Ribbon.new(points: [Point], style: Style = Style {}) -> Ribbon fails Problem {
-  // Bad input is always refused. A good line never is, if there's room for a body and half a circle
-  // at each point, and for one more.
+  // Bad input is always refused, for the first thing that's wrong. A line with room never is.
   spec is_valid = style.is_valid() and every point in points { point.is_valid() }
   claim if not is_valid { fails }
-  spec room = style.most_vertices()
-  claim if is_valid and (points.size + 1) * (Int(style.round_steps) + 6) <= room { succeeds }
-  claim if is_valid and points.size <= 65_000 and room == 1 << 32 { succeeds }
-  claim if succeeds { identical(result.style, style) }
   claim if fails problem { problem.is_first_in(points, style) }
-
-  // The ribbon follows the points, and is joined everywhere but at the end of an open line. If they
-  // never move, it has no corners.
-  spec path = path_of(points, style.is_closed)
-  spec moves = not moves_before(path.size - 1, path).is_empty()
+  claim if is_valid and style.has_room_for(points) { succeeds }
   claim if succeeds {
-    if moves { are_segments_of(result.segments, path) } else { result.segments.size <= 1 }
-  }
-
-  claim if succeeds {
-    every i, corner in result.corners {
-      (corner is not none) == (i + 1 < result.corners.size or (style.is_closed and moves))
-    }
-  }
-
-  // Its length is where its last segment ends, which is past 0 just if it moves.
-  claim if succeeds {
-    result.length == length_of(result.segments) and (result.length > 0.0) == moves
-  }
-
-  claim if succeeds {
-    result.length == length_of(center_line(points, style.is_closed))
+    identical(result.style, style) and result.is_solid_line_of(points)
   }
 
   style.check()
