@@ -1,21 +1,9 @@
 // The rules in NOTES.md, tried on lines whose width changes.
-import thick_lines { Cap, Join, Measure, Pattern, Point, Ribbon, Style, Vertex, max_magnitude }
+import thick_lines { Join, Measure, Pattern, Point, Ribbon, Style, Vertex, max_magnitude }
 import ./helpers {
   counts, expect_exact_limit, has_clockwise_triangle, layers_at, outline, point, vertices_of,
 }
-
-type Small = Int where 0 <= it <= 8
-type Steps = u16 where 2 <= it <= 9
-data Sketch { points: List<(Small, Small, Small)>, join: Join, caps: (Cap, Cap), steps: Steps }
-
-fn style_of(sketch: Sketch, miter_limit: F64) -> Style {
-  (start_cap, end_cap) = sketch.caps
-  Style { join: sketch.join, start_cap, end_cap, miter_limit, round_steps: sketch.steps }
-}
-
-fn points_of(sketch: Sketch) -> List<Point> {
-  sketch.points.map(((x, y, width)) => point(F64(x), F64(y), F64(width) / 2.0))
-}
+import ./sketches { Scatter, Small }
 
 fn moves(points: [Point]) -> Bool { points.any(at => (at.x, at.y) != (points[0].x, points[0].y)) }
 
@@ -29,10 +17,10 @@ fn offset_in_segment(points: [Point], vertex: Vertex) -> (F64, F64) {
   (x * dx + y * dy, y * dx - x * dy)
 }
 
-test "every vertex has its true distances" (sketch: Sketch) {
-  points = points_of(sketch)
+test "every vertex has its true distances" (scatter: Scatter) {
+  points = scatter.points()
   if not moves(points) { return }
-  mesh = Ribbon.new(points, style_of(sketch, 4.0)).mesh()
+  mesh = Ribbon.new(points, scatter.shapes.style(4.0)).mesh()
   for vertex in mesh.vertices {
     var before = 0.0
     for i in 0..vertex.segment { before += length(points[i], points[i + 1]) }
@@ -53,11 +41,14 @@ test "every vertex has its true distances" (sketch: Sketch) {
   }
 }
 
-test "no spike goes further from the line than the limit allows" (sketch: Sketch, quarters: Small) {
-  points = points_of(sketch)
+test "no spike goes further from the line than the limit allows" (
+  scatter: Scatter,
+  quarters: Small,
+) {
+  points = scatter.points()
   if not moves(points) { return }
   limit = 1.0 + F64(quarters) / 4.0
-  style = Style { ..style_of(sketch, limit), start_cap: :round, end_cap: :round }
+  style = Style { ..scatter.shapes.style(limit), start_cap: :round, end_cap: :round }
   radius = (points.map(at => at.width).max() else 0.0) / 2.0
   for vertex in Ribbon.new(points, style).mesh().vertices {
     (ahead, left) = offset_in_segment(points, vertex)
@@ -66,9 +57,9 @@ test "no spike goes further from the line than the limit allows" (sketch: Sketch
   }
 }
 
-test "a tapered line covers its center, and no triangle is folded over" (sketch: Sketch) {
-  points = points_of(sketch)
-  mesh = Ribbon.new(points, style_of(sketch, 20.0)).mesh()
+test "a tapered line covers its center, and no triangle is folded over" (scatter: Scatter) {
+  points = scatter.points()
+  mesh = Ribbon.new(points, scatter.shapes.style(20.0)).mesh()
   expect not has_clockwise_triangle(mesh)
   for i in 1..points.size {
     (from, to) = (points[i - 1], points[i])
@@ -116,8 +107,8 @@ test "no line with room for its trims has a crack, wherever it is" (
 
 const extremes = [0.0, 5e-324, 1e-200, 1e-19, 1.0, 1.0000000000000002, 1e10, 9.9e18, max_magnitude]
 
-fn extreme_points(sketch: Sketch) -> List<Point> {
-  sketch.points.map(((x, y, width)) => {
+fn extreme_points(scatter: Scatter) -> List<Point> {
+  scatter.spots.map(((x, y, width)) => {
     point(extremes[x] * if y % 2 == 0 { 1.0 } else { -1.0 }, extremes[y], extremes[width])
   })
 }
@@ -130,32 +121,32 @@ fn expect_finite_and_counted(ribbon: Ribbon) {
 }
 
 test "extreme numbers give a finite mesh of the quoted size" (
-  sketch: Sketch,
+  scatter: Scatter,
   limit: Small,
   is_closed: Bool,
 ) {
-  style = Style { ..style_of(sketch, max(extremes[limit], 1.0)), is_closed }
-  expect_finite_and_counted(Ribbon.new(extreme_points(sketch), style))
+  style = Style { ..scatter.shapes.style(max(extremes[limit], 1.0)), is_closed }
+  expect_finite_and_counted(Ribbon.new(extreme_points(scatter), style))
 }
 
 test "extreme numbers give finite fractions" (
-  sketch: Sketch,
+  scatter: Scatter,
   limit: Small,
   is_closed: Bool,
   across: Measure,
 ) {
   style = Style {
-    ..style_of(sketch, max(extremes[limit], 1.0)),
+    ..scatter.shapes.style(max(extremes[limit], 1.0)),
     is_closed,
     along: :fraction,
     across,
   }
 
-  expect_finite_and_counted(Ribbon.new(extreme_points(sketch), style))
+  expect_finite_and_counted(Ribbon.new(extreme_points(scatter), style))
 }
 
 test "extreme dashes give a finite mesh of the quoted size" (
-  sketch: Sketch,
+  scatter: Scatter,
   limit: Small,
   is_closed: Bool,
   picks: List<Small>,
@@ -167,7 +158,7 @@ test "extreme dashes give a finite mesh of the quoted size" (
     offset: extremes[offset.0] * if offset.1 { 1.0 } else { -1.0 },
   }
 
-  style = Style { ..style_of(sketch, max(extremes[limit], 1.0)), is_closed }
-  expect_finite_and_counted(Ribbon.dashed(extreme_points(sketch), pattern, style))
-  expect_exact_limit(extreme_points(sketch), pattern, style)
+  style = Style { ..scatter.shapes.style(max(extremes[limit], 1.0)), is_closed }
+  expect_finite_and_counted(Ribbon.dashed(extreme_points(scatter), pattern, style))
+  expect_exact_limit(extreme_points(scatter), pattern, style)
 }

@@ -1,4 +1,4 @@
-// Generated lines for the models. They're on a small grid, and have few widths, so repeats,
+// Generated lines and patterns. The lines are on a small grid, and have few widths, so repeats,
 // reversals and jumps in width are all common.
 import thick_lines { Cap, Join, Pattern, Point, Style }
 import ./helpers { point }
@@ -6,6 +6,14 @@ import ./helpers { point }
 pub type Coordinate = Int where 0 <= it <= 6
 pub type Width = Int where 0 <= it <= 5
 pub type Steps = u16 where 2 <= it <= 9
+
+// The shapes of a line's corners and ends.
+pub data Shapes { join: Join, caps: (Cap, Cap), steps: Steps }
+
+pub fn Shapes.style(self, miter_limit: F64) -> Style {
+  (start_cap, end_cap) = @caps
+  Style { join: @join, start_cap, end_cap, miter_limit, round_steps: @steps }
+}
 
 // No corner on the grid is exactly at one of these limits.
 pub table Limit | value: F64 {
@@ -16,12 +24,11 @@ pub table Limit | value: F64 {
 
 pub type Move = to(Coordinate, Coordinate, Width) | stay(Width) | back(Width)
 pub type Moves = List<Move> where it.size <= 10
-pub data Sketch { moves: Moves, join: Join, caps: (Cap, Cap), limit: Limit, steps: Steps }
 
-pub fn Sketch.style(self) -> Style {
-  (start_cap, end_cap) = @caps
-  Style { join: @join, start_cap, end_cap, miter_limit: @limit.value, round_steps: @steps }
-}
+// A short line that a model can follow, since rounding decides none of its corners.
+pub data Sketch { moves: Moves, shapes: Shapes, limit: Limit }
+
+pub fn Sketch.style(self) -> Style { @shapes.style(@limit.value) }
 
 // With widths in steps of 0.73, no trim is exactly half of a segment.
 pub fn Sketch.points(self) -> List<Point> {
@@ -36,6 +43,16 @@ pub fn Sketch.points(self) -> List<Point> {
   }
 
   points
+}
+
+pub type Small = Int where 0 <= it <= 8
+
+// A line of any number of points, or none, each with an x, a y and a width. Unlike a sketch, it may
+// start anywhere, and have a trim that's exactly half of a segment.
+pub data Scatter { spots: List<(Small, Small, Small)>, shapes: Shapes }
+
+pub fn Scatter.points(self) -> List<Point> {
+  @spots.map(((x, y, width)) => point(F64(x), F64(y), F64(width) / 2.0))
 }
 
 pub type Length = Int where 0 <= it <= 7
