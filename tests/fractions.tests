@@ -1,6 +1,6 @@
 import thick_lines { Cap, Join, Measure, Mesh, Pattern, Point, Ribbon, Style, Vertex }
 import ./helpers { capped, counts, line, parts, point, square }
-import ./sketches { Dashing, Sketch }
+import ./sketches { Dashing, Sketch, pattern_of }
 
 const both = Style { along: :fraction, across: :fraction }
 
@@ -154,7 +154,7 @@ test "asking for a fraction changes that one number alone" (
   along: Measure,
   across: Measure,
 ) {
-  (points, pattern) = (sketch.points(), dashing?.pattern() else Pattern {})
+  (points, pattern) = (sketch.points(), pattern_of(dashing))
   style = Style { ..sketch.style(), is_closed }
   plain = Ribbon.dashed(points, pattern, style)
   asked = Ribbon.dashed(points, pattern, Style { ..style, along, across })

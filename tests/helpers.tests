@@ -10,6 +10,8 @@ pub fn straight(length: F64) -> List<Point> { line([(0.0, 0.0), (length, 0.0)]) 
 
 pub fn square() -> List<Point> { line([(0.0, 0.0), (10.0, 0.0), (10.0, 10.0), (0.0, 10.0)]) }
 
+pub fn distance(a: Point, b: Point) -> F64 { (a.x - b.x).hypot(a.y - b.y) }
+
 // The quoted counts, once they're seen to be those of the mesh.
 pub fn counts(ribbon: Ribbon) -> (Int, Int) {
   mesh = ribbon.mesh()
@@ -18,6 +20,9 @@ pub fn counts(ribbon: Ribbon) -> (Int, Int) {
 }
 
 pub fn capped(cap: Cap) -> Style { Style { start_cap: cap, end_cap: cap } }
+
+pub const closed = Style { is_closed: true }
+pub const round_ring = Style { is_closed: true, start_cap: :round, end_cap: :round }
 
 pub fn is_same(a: Ribbon, b: Ribbon) -> Bool {
   a.mesh().vertices == b.mesh().vertices and a.mesh().triangles == b.mesh().triangles

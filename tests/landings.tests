@@ -1,6 +1,6 @@
 // Dots and dashes that miss a corner or the line's end only by rounding.
 import thick_lines { Pattern, Ribbon, Style, Vertex }
-import ./helpers { capped, counts, is_same, line, parts, square, straight }
+import ./helpers { capped, counts, is_same, line, parts, round_ring, square, straight }
 
 fn from_origin(x: F64, y: F64, lengths: [F64]) -> Ribbon {
   Ribbon.dashed(line([(0.0, 0.0), (x, y)]), Pattern { lengths }, capped(:round))
@@ -65,8 +65,6 @@ test "two dots that are both on the end are both drawn" {
   ribbon = from_origin(10.0, 0.0, [0.0, 10.0 - 1e-13, 0.0, 1e-13, 0.0, 5.0])
   expect parts(ribbon) == [(0, 0.0, 0.0), (0, 10.0, 10.0), (0, 10.0, 10.0)]
 }
-
-const round_ring = Style { is_closed: true, start_cap: :round, end_cap: :round }
 
 test "a dash that all but reaches a ring's end closes it" {
   ribbon = Ribbon.dashed(square(), Pattern { lengths: [40.0 - 1e-13, 5.0] }, round_ring)

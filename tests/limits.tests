@@ -1,7 +1,7 @@
 // The most vertices that a caller will accept for a line.
 import thick_lines { Mesh, Pattern, Ribbon, Style, max_vertices }
 import ./helpers { capped, counts, expect_exact_limit, point, straight }
-import ./sketches { Dashing, Sketch }
+import ./sketches { Dashing, Sketch, pattern_of }
 
 fn at_most(vertex_limit: Int) -> Style { Style { vertex_limit } }
 
@@ -72,6 +72,6 @@ test "any line is refused just when it has more vertices than its limit" (
 ) {
   // The other two scales put dashes a hair from corners, on each side.
   scale = each(1.0, 1.0 - 1e-13, 1.0 + 1e-13)
-  pattern = dashing.map(given => given.pattern(scale)) else Pattern {}
+  pattern = pattern_of(dashing, scale)
   expect_exact_limit(sketch.points(), pattern, Style { ..sketch.style(), is_closed })
 }

@@ -3,7 +3,7 @@
 import math { pi }
 import thick_lines { Cap, Join, Measure, Point, Ribbon, Style, Vertex }
 import ./helpers { area, layers_at, outline, point }
-import ./sketches { Limit, Sketch, Stretch, samples_around, stretches }
+import ./sketches { Limit, Sketch, Stretch, path_of, samples_around, stretches }
 
 type Polygon = List<Vertex>
 
@@ -168,7 +168,7 @@ fn is_among(vertex: Vertex, others: [Vertex]) -> Bool {
 
 // The mesh has the model's vertices, and covers each place as many times as the model does.
 fn expect_model(points: [Point], style: Style) {
-  all = stretches(if style.is_closed { points + [points[0]] } else { points })
+  all = stretches(path_of(points, style.is_closed))
   if all.is_empty() { return }
   mesh = Ribbon.new(points, style).mesh()
   polygons = polygons_of(all, style)
@@ -219,14 +219,8 @@ test "every corner on a small grid matches the model, as it narrows, widens or j
   }
 }
 
-// This keeps the outline away from the center line, so that only a crack or a corner can bring it
-// there.
-fn widened(points: [Point]) -> List<Point> {
-  points.map(at => Point { ..at, width: at.width + 0.73 })
-}
-
 test "every seam is closed, bit for bit" (sketch: Sketch) {
-  points = widened(sketch.points())
+  points = sketch.widened_points()
   style = Style { ..sketch.style(), start_cap: :round, end_cap: :square }
   bends = bends_of(stretches(points), style)
   for (a, b) in outline(Ribbon.new(points, style).mesh()) {
@@ -239,7 +233,7 @@ test "every seam is closed, bit for bit" (sketch: Sketch) {
 
 // This holds whatever the rule is for a tapered corner.
 test "no trim or taper makes a line thinner than its narrowest point" (sketch: Sketch) {
-  points = widened(sketch.points())
+  points = sketch.widened_points()
   mesh = Ribbon.new(points, sketch.style()).mesh()
   radius = (points.map(at => at.width).min() else panic("a sketch has a point")) / 2.0
   for stretch in stretches(points) {

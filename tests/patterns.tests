@@ -2,7 +2,7 @@
 // numbers, and draws each dash as a solid line of its own.
 import thick_lines { Measure, Mesh, Pattern, Point, Ribbon, Style }
 import ./helpers { area, counts, has_clockwise_triangle, parts, point }
-import ./sketches { Dashing, Sketch, Stretch, stretches }
+import ./sketches { Dashing, Sketch, Stretch, path_of, stretches }
 
 // A dash's part of one stretch, by its distances along the whole line.
 data Part { stretch: Stretch, from: F64, to: F64 }
@@ -75,7 +75,7 @@ fn drawn(dash: [Part], style: Style) -> (List<(F64, F64, F64)>, Mesh) {
 
 // The pattern's lengths and offset are all multiplied by `scale`.
 fn expect_model(points: [Point], dashing: Dashing, style: Style, scale: F64 = 1.0) {
-  all = stretches(if style.is_closed { points + [points[0]] } else { points })
+  all = stretches(path_of(points, style.is_closed))
   total = all.sum(stretch => stretch.length)
   if all.is_empty() { return }
   shows_dots = (style.start_cap, style.end_cap) != (:butt, :butt)
@@ -126,13 +126,12 @@ fn expect_model(points: [Point], dashing: Dashing, style: Style, scale: F64 = 1.
 // dashes often end exactly on corners.
 fn staircase(sketch: Sketch) -> List<Point> {
   var points = List<Point>()
-  for at in sketch.points() {
-    width = at.width + 0.73
+  for at in sketch.widened_points() {
     if points.last() is some(last) and last.x != at.x and last.y != at.y {
-      points.push(point(at.x, last.y, width))
+      points.push(point(at.x, last.y, at.width))
     }
 
-    points.push(Point { ..at, width })
+    points.push(at)
   }
 
   points + [Point { ..points[points.size - 1], x: points[0].x }]
@@ -218,8 +217,8 @@ test "a place in a dash is drawn once, and one in a gap never" (
   dashing: Dashing,
   is_closed: Bool,
 ) {
-  points = sketch.points().map(at => Point { ..at, width: at.width + 0.73 })
-  all = stretches(if is_closed { points + [points[0]] } else { points })
+  points = sketch.widened_points()
+  all = stretches(path_of(points, is_closed))
   ribbon = Ribbon.dashed(points, dashing.pattern(), Style { ..sketch.style(), is_closed })
   (found, spans) = (parts(ribbon), spans_of(dashing, all.sum(stretch => stretch.length)))
   for stretch in all {

@@ -1,11 +1,10 @@
 // Points that nearly repeat, as ordinary arithmetic makes them.
 import thick_lines { Measure, Pattern, Point, Ribbon, Style }
 import ./helpers {
-  capped, counts, expect_exact_limit, extent, has_vertex_at, is_same, line, parts, point, square,
+  capped, closed, counts, distance, expect_exact_limit, extent, has_vertex_at, is_same, line, parts,
+  point, square,
 }
-import ./sketches { Dashing, Sketch, stretches }
-
-const closed = Style { is_closed: true }
+import ./sketches { Dashing, Sketch, path_of, pattern_of, stretches }
 
 fn segment_numbers(ribbon: Ribbon) -> List<Int> { parts(ribbon).map(drawn => drawn.0) }
 
@@ -95,8 +94,6 @@ fn nudged(at: Point, nudge: Nudge, hair: F64) -> Point {
   point(at.x + F64(nudge.x) * hair, at.y + F64(nudge.y) * hair, at.width)
 }
 
-fn distance(a: Point, b: Point) -> F64 { (a.x - b.x).hypot(a.y - b.y) }
-
 test "nudging any line's repeats changes nothing in its mesh" (
   sketch: Sketch,
   nudges: Nudges,
@@ -104,7 +101,7 @@ test "nudging any line's repeats changes nothing in its mesh" (
   is_closed: Bool,
   along: Measure,
 ) {
-  open = sketch.points().map(at => Point { ..at, width: at.width + 0.73 })
+  open = sketch.widened_points()
   exact = open + [open[if is_closed { 0 } else { open.size - 1 }]]
   last_move = stretches(exact).last() else return
   near = List.filled_by(exact.size, i => {
@@ -114,7 +111,7 @@ test "nudging any line's repeats changes nothing in its mesh" (
   })
 
   style = Style { ..sketch.style(), is_closed, along }
-  pattern = dashing.map(given => given.pattern()) else Pattern {}
+  pattern = pattern_of(dashing)
   expect is_same(Ribbon.dashed(near, pattern, style), Ribbon.dashed(exact, pattern, style))
 }
 
@@ -171,7 +168,7 @@ test "a ring's end moves onto its first point just if it repeats it" (
   clusters: (Cluster, Cluster, Cluster),
 ) {
   points = clustered(clusters, each(1.0, 1e-200, 1e15))
-  (first, path) = (points[0], points + [points[0]])
+  (first, path) = (points[0], path_of(points, is_closed: true))
   end = kept_before(points.size, path).last() else panic("the first point is kept")
   style = Style { ..closed, across: :fraction }
   ribbon = Ribbon.new(points, style)

@@ -1,10 +1,9 @@
 import math { pi }
 import thick_lines { Cap, Join, Pattern, Ribbon, Style, Vertex }
 import ./helpers {
-  area, counts, has_vertex_at, is_same, layers_at, line, outline, parts, point, square,
+  area, closed, counts, has_vertex_at, is_same, layers_at, line, outline, parts, point, round_ring,
+  square,
 }
-
-const closed = Style { is_closed: true }
 
 test "a square ring covers its border once, and runs from 0 to its perimeter" {
   ribbon = Ribbon.new(square(), closed)
@@ -64,8 +63,6 @@ test "a closed line that never moves is the same dot as an open one" {
   open = Style { start_cap: each(Cap.all), end_cap: each(Cap.all) }
   expect is_same(Ribbon.new(points, Style { ..open, is_closed: true }), Ribbon.new(points, open))
 }
-
-const round_ring = Style { is_closed: true, start_cap: :round, end_cap: :round }
 
 test "a dash that reaches a ring's end is joined to one that leaves its start" {
   ribbon = Ribbon.dashed(square(), Pattern { lengths: [6.0, 4.0], offset: 3.0 }, closed)

@@ -1,18 +1,17 @@
 // The rules in NOTES.md, tried on lines whose width changes.
 import thick_lines { Join, Measure, Pattern, Point, Ribbon, Style, Vertex, max_magnitude }
 import ./helpers {
-  counts, expect_exact_limit, has_clockwise_triangle, layers_at, outline, point, vertices_of,
+  counts, distance, expect_exact_limit, has_clockwise_triangle, layers_at, outline, point,
+  vertices_of,
 }
 import ./sketches { Scatter, Small }
 
 fn moves(points: [Point]) -> Bool { points.any(at => (at.x, at.y) != (points[0].x, points[0].y)) }
 
-fn length(from: Point, to: Point) -> F64 { (to.x - from.x).hypot(to.y - from.y) }
-
 // Where a vertex is in its own segment's frame: ahead of its first point, and to its left.
 fn offset_in_segment(points: [Point], vertex: Vertex) -> (F64, F64) {
   (from, to) = (points[vertex.segment], points[vertex.segment + 1])
-  (dx, dy) = ((to.x - from.x) / length(from, to), (to.y - from.y) / length(from, to))
+  (dx, dy) = ((to.x - from.x) / distance(from, to), (to.y - from.y) / distance(from, to))
   (x, y) = (vertex.x - from.x, vertex.y - from.y)
   (x * dx + y * dy, y * dx - x * dy)
 }
@@ -23,8 +22,8 @@ test "every vertex has its true distances" (scatter: Scatter) {
   mesh = Ribbon.new(points, scatter.shapes.style(4.0)).mesh()
   for vertex in mesh.vertices {
     var before = 0.0
-    for i in 0..vertex.segment { before += length(points[i], points[i + 1]) }
-    segment_length = length(points[vertex.segment], points[vertex.segment + 1])
+    for i in 0..vertex.segment { before += distance(points[i], points[i + 1]) }
+    segment_length = distance(points[vertex.segment], points[vertex.segment + 1])
     (ahead, left) = offset_in_segment(points, vertex)
 
     // A bevel's or a round join's vertex is measured from the corner, and any other from its
@@ -52,7 +51,7 @@ test "no spike goes further from the line than the limit allows" (
   radius = (points.map(at => at.width).max() else 0.0) / 2.0
   for vertex in Ribbon.new(points, style).mesh().vertices {
     (ahead, left) = offset_in_segment(points, vertex)
-    nearest = ahead.clamp(0.0, length(points[vertex.segment], points[vertex.segment + 1]))
+    nearest = ahead.clamp(0.0, distance(points[vertex.segment], points[vertex.segment + 1]))
     expect (ahead - nearest).hypot(left) <= limit * radius + 1e-9
   }
 }
@@ -63,7 +62,7 @@ test "a tapered line covers its center, and no triangle is folded over" (scatter
   expect not has_clockwise_triangle(mesh)
   for i in 1..points.size {
     (from, to) = (points[i - 1], points[i])
-    if length(from, to) == 0.0 or from.width + to.width == 0.0 { continue }
+    if distance(from, to) == 0.0 or from.width + to.width == 0.0 { continue }
     for share in [0.03, 0.51, 0.97] {
       for side in [1e-5, -1e-5] {
         (dx, dy) = (to.x - from.x, to.y - from.y)

@@ -30,19 +30,27 @@ pub data Sketch { moves: Moves, shapes: Shapes, limit: Limit }
 
 pub fn Sketch.style(self) -> Style { @shapes.style(@limit.value) }
 
-// With widths in steps of 0.73, no trim is exactly half of a segment.
+// With widths in steps of this, no trim is exactly half of a segment.
+const width_step = 0.73
+
 pub fn Sketch.points(self) -> List<Point> {
   var points: List<Point> = [point(3.0, 3.0, 1.46)]
   for move in @moves {
     (last, earlier) = (points[points.size - 1], points[max(points.size - 2, 0)])
     points.push(match move {
-      :to(x, y, width) => point(F64(x), F64(y), 0.73 * F64(width))
-      :stay(width) => Point { ..last, width: 0.73 * F64(width) }
-      :back(width) => Point { ..earlier, width: 0.73 * F64(width) }
+      :to(x, y, width) => point(F64(x), F64(y), width_step * F64(width))
+      :stay(width) => Point { ..last, width: width_step * F64(width) }
+      :back(width) => Point { ..earlier, width: width_step * F64(width) }
     })
   }
 
   points
+}
+
+// No width is 0, so only a body's ends are on the center line, and only a crack or a corner can
+// bring the outline there.
+pub fn Sketch.widened_points(self) -> List<Point> {
+  @points().map(at => Point { ..at, width: at.width + width_step })
 }
 
 pub type Small = Int where 0 <= it <= 8
@@ -63,6 +71,16 @@ pub data Dashing { lengths: Lengths, offset: i8 }
 
 pub fn Dashing.pattern(self, scale: F64 = 1.0) -> Pattern {
   Pattern { lengths: @lengths.map(length => F64(length) * scale), offset: F64(@offset) * scale }
+}
+
+// Without a dashing, the pattern is solid.
+pub fn pattern_of(dashing: Dashing?, scale: F64 = 1.0) -> Pattern {
+  dashing?.pattern(scale) else Pattern {}
+}
+
+// A ring goes on to its first point.
+pub fn path_of(points: [Point], is_closed: Bool) -> List<Point> {
+  if is_closed { points + [points[0]] } else { points }
 }
 
 // A segment that has a length. `along` is the length of the line before it.
