@@ -208,11 +208,3 @@ test "half a circle needs two steps" {
   expect Ribbon.new(right_angle(1.0), Style { round_steps: each(0, 1) }) fails :bad_round_steps
   expect Ribbon.new(right_angle(1.0), Style { round_steps: 2 }) succeeds
 }
-
-test "a mesh that a u32 can't number is refused before it's built" {
-  // With these, each reversal takes 65,536 vertices, counting the body before it.
-  style = Style { join: :round, round_steps: 65_530 }
-  points = List.filled_by(65_538, i => point(F64(i % 2), 0.0, 1.0))
-  expect Ribbon.new(points[1..], style).vertex_count == (1 << 32) - 65_530
-  expect Ribbon.new(points, style) fails :too_many_vertices
-}

@@ -1,6 +1,7 @@
-// The most vertices that a caller will accept for a line.
-import thick_lines { Mesh, Pattern, Ribbon, Style, max_vertices }
-import ./helpers { capped, counts, expect_exact_limit, point, straight }
+// The most vertices that a line may have: its style's limit, and never more than 2^32. A test here
+// that made each dash of a fine pattern before refusing it would run out of time or memory.
+import thick_lines { Join, Mesh, Pattern, Ribbon, Style, max_vertices }
+import ./helpers { capped, counts, expect_exact_limit, is_same, line, point, straight }
 import ./sketches { Dashing, Sketch, pattern_of }
 
 fn at_most(vertex_limit: Int) -> Style { Style { vertex_limit } }
@@ -51,13 +52,59 @@ test "a line's limit isn't its mesh's" {
   expect mesh.vertices.size == 12
 }
 
-test "a larger limit acts as 2^32" {
-  // A straight dash has 32,768 vertices.
-  vertex_limit = each(max_vertices + 1, Int.max_value())
-  style = Style { ..capped(:round), round_steps: 16_382, vertex_limit }
+test "a mesh that a u32 can't number is refused before it's built" {
+  // With these, each reversal takes 65,536 vertices, counting the body before it.
+  style = Style { join: :round, round_steps: 65_530 }
+  points = List.filled_by(65_538, i => point(F64(i % 2), 0.0, 1.0))
+  expect Ribbon.new(points[1..], style).vertex_count == (1 << 32) - 65_530
+  expect Ribbon.new(points, style) fails :too_many_vertices
+}
+
+// A straight dash has 32,768 vertices.
+const finely_round = Style { ..capped(:round), join: :round, round_steps: 16_382 }
+
+test "a pattern of just 2^32 vertices fits the default limit, and a larger limit acts as that" {
+  vertex_limit = each(Style {}.vertex_limit, max_vertices + 1, Int.max_value())
+  style = Style { ..finely_round, join: each(Join.miter, :round), vertex_limit }
   pattern = Pattern { lengths: [1.0] }
   expect Ribbon.dashed(straight(262_144.0), pattern, style).vertex_count == max_vertices
   expect Ribbon.dashed(straight(262_144.5), pattern, style) fails :too_many_vertices
+}
+
+test "two corners fit in the room of one dash, since they have no caps" {
+  bent = line([(0.25, 0.25), (0.0, 0.25)]) + straight(262_141.0)
+  expect Ribbon.dashed(bent, Pattern { lengths: [1.0] }, finely_round).vertex_count
+    == max_vertices - 32_768 + 2 * (6 + 8191)
+}
+
+test "corners in a gap don't count toward the limit" {
+  style = Style { join: :round, round_steps: 65_535 }
+  points = List.filled_by(70_000, i => point(F64(i % 2), 0.0, 1.0))
+  expect Ribbon.new(points, style) fails :too_many_vertices
+  expect counts(Ribbon.dashed(points, Pattern { lengths: [1.0, 1e6] }, style)) == (6, 4)
+}
+
+test "a pattern that's too fine is refused, unless it draws nothing or everything" {
+  (points, fine) = (straight(2e6), each(1e-3, 1e-9, 5e-324))
+  expect Ribbon.dashed(points, Pattern { lengths: [fine, fine] }) fails :too_many_vertices
+  expect Ribbon.dashed(
+    points,
+    Pattern { lengths: [0.0, fine] },
+    capped(:round),
+  ) fails :too_many_vertices
+  expect counts(Ribbon.dashed(points, Pattern { lengths: [0.0, fine] })) == (0, 0)
+  expect is_same(Ribbon.dashed(points, Pattern { lengths: [fine, 0.0] }), Ribbon.new(points))
+}
+
+test "a pattern is refused promptly when only its joins take it over the limit" {
+  // The bodies leave room for 4 more vertices, and the join needs 8.
+  bodies = max_vertices / 6
+  points = line([(0.0, 0.5), (0.0, 0.0), (2.0 * F64(bodies - 1) - 1.0, 0.0)])
+  expect Ribbon.dashed(
+    points,
+    Pattern { lengths: [1.0] },
+    Style { join: :round },
+  ) fails :too_many_vertices
 }
 
 test "a fine pattern is turned down before its dashes fill memory" {

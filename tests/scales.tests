@@ -1,7 +1,7 @@
-// Patterns that are very fine, very long or very uneven. A test here that took a step for each
+// Patterns that are very long or very uneven. A test here that took a step for each
 // repeat would run out of time.
-import thick_lines { Cap, Pattern, Ribbon, Style, max_vertices }
-import ./helpers { capped, counts, is_same, line, parts, point, square, straight }
+import thick_lines { Cap, Pattern, Ribbon }
+import ./helpers { capped, counts, is_same, parts, point, square, straight }
 
 test "a million dashes don't drift" {
   ribbon = Ribbon.dashed(straight(2e6), Pattern { lengths: [1.0, 1.0] })
@@ -15,48 +15,6 @@ test "lengths that round don't drift either" {
   for i, (_, from, to) in found {
     expect from.is_near(F64(3 * i) / 10.0, 2e-11) and to.is_near(F64(3 * i + 1) / 10.0, 2e-11)
   }
-}
-
-test "a pattern that's too fine is refused, unless it draws nothing or everything" {
-  (points, fine) = (straight(2e6), each(1e-3, 1e-9, 5e-324))
-  expect Ribbon.dashed(points, Pattern { lengths: [fine, fine] }) fails :too_many_vertices
-  expect Ribbon.dashed(
-    points,
-    Pattern { lengths: [0.0, fine] },
-    capped(:round),
-  ) fails :too_many_vertices
-  expect counts(Ribbon.dashed(points, Pattern { lengths: [0.0, fine] })) == (0, 0)
-  expect is_same(Ribbon.dashed(points, Pattern { lengths: [fine, 0.0] }), Ribbon.new(points))
-}
-
-test "a pattern is refused promptly when only its joins take it over the limit" {
-  // The bodies leave room for 4 more vertices, and the join needs 8.
-  bodies = max_vertices / 6
-  points = line([(0.0, 0.5), (0.0, 0.0), (2.0 * F64(bodies - 1) - 1.0, 0.0)])
-  expect Ribbon.dashed(
-    points,
-    Pattern { lengths: [1.0] },
-    Style { join: :round },
-  ) fails :too_many_vertices
-}
-
-test "a pattern that just fits isn't refused" {
-  // A straight dash has 32,768 vertices.
-  style = Style { ..capped(:round), join: :round, round_steps: 16_382 }
-  pattern = Pattern { lengths: [1.0] }
-  expect Ribbon.dashed(straight(262_144.0), pattern, style).vertex_count == max_vertices
-  expect Ribbon.dashed(straight(262_144.5), pattern, style) fails :too_many_vertices
-
-  // These two corners fit in the room of one dash, but only since they have no caps.
-  bent = line([(0.25, 0.25), (0.0, 0.25)]) + straight(262_141.0)
-  expect Ribbon.dashed(bent, pattern, style).vertex_count == max_vertices - 32_768 + 2 * (6 + 8191)
-}
-
-test "corners in a gap don't count toward the limit" {
-  style = Style { join: :round, round_steps: 65_535 }
-  points = List.filled_by(70_000, i => point(F64(i % 2), 0.0, 1.0))
-  expect Ribbon.new(points, style) fails :too_many_vertices
-  expect counts(Ribbon.dashed(points, Pattern { lengths: [1.0, 1e6] }, style)) == (6, 4)
 }
 
 test "dots that don't show, and gaps of 0, cost nothing on each repeat" {
