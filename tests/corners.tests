@@ -1,8 +1,10 @@
 import math { pi }
 import thick_lines { Join, Point, Ribbon, Style, Vertex, max_magnitude }
 import ./helpers {
-  area, has_clockwise_triangle, has_vertex_at, layers_at, line, point, vertices_of,
+  area, distance, ever_moves, has_clockwise_triangle, has_vertex_at, layers_at, line,
+  offset_in_segment, point, vertices_of,
 }
+import ./sketches { Scatter, Small }
 
 // Runs along the x axis to the origin, and then turns left if `turn` is 1, or right if it's -1.
 fn right_angle(turn: F64) -> List<Point> { line([(-10.0, 0.0), (0.0, 0.0), (0.0, 10.0 * turn)]) }
@@ -92,6 +94,22 @@ test "a needle-sharp miter has its true length, and is cut as soon as the limit 
   end = Ribbon.new(points, Style { miter_limit: limit }).mesh().vertices[3..6]
   outer = if opening > 0.0 { end[0] } else { end[2] }
   expect (outer.x.hypot(outer.y) / radius / expected).is_near(1.0, 1e-9)
+}
+
+test "no spike goes further from the line than the limit allows" (
+  scatter: Scatter,
+  quarters: Small,
+) {
+  points = scatter.points()
+  if not ever_moves(points) { return }
+  limit = 1.0 + F64(quarters) / 4.0
+  style = Style { ..scatter.shapes.style(limit), start_cap: :round, end_cap: :round }
+  radius = (points.map(at => at.width).max() else 0.0) / 2.0
+  for vertex in Ribbon.new(points, style).mesh().vertices {
+    (ahead, left) = offset_in_segment(points, vertex)
+    nearest = ahead.clamp(0.0, distance(points[vertex.segment], points[vertex.segment + 1]))
+    expect (ahead - nearest).hypot(left) <= limit * radius + 1e-9
+  }
 }
 
 test "the default style is SVG's, with 16 steps in half a circle" {

@@ -12,6 +12,10 @@ pub fn square() -> List<Point> { line([(0.0, 0.0), (10.0, 0.0), (10.0, 10.0), (0
 
 pub fn distance(a: Point, b: Point) -> F64 { (a.x - b.x).hypot(a.y - b.y) }
 
+pub fn ever_moves(points: [Point]) -> Bool {
+  points.any(at => (at.x, at.y) != (points[0].x, points[0].y))
+}
+
 // The quoted counts, once they're seen to be those of the mesh.
 pub fn counts(ribbon: Ribbon) -> (Int, Int) {
   mesh = ribbon.mesh()
@@ -44,6 +48,14 @@ pub fn expect_exact_limit(points: [Point], pattern: Pattern, style: Style) {
 pub fn parts(ribbon: Ribbon) -> List<(Int, F64, F64)> {
   centers = ribbon.mesh().vertices.filter(vertex => vertex.across == 0.0)
   centers.chunks(2).map(ends => (Int(ends[0].segment), ends[0].along, ends[1].along))
+}
+
+// Where a vertex is in its own segment's frame: ahead of its first point, and to its left.
+pub fn offset_in_segment(points: [Point], vertex: Vertex) -> (F64, F64) {
+  (from, to) = (points[vertex.segment], points[vertex.segment + 1])
+  (dx, dy) = ((to.x - from.x) / distance(from, to), (to.y - from.y) / distance(from, to))
+  (x, y) = (vertex.x - from.x, vertex.y - from.y)
+  (x * dx + y * dy, y * dx - x * dy)
 }
 
 // This is positive if a, b and (x, y) run counterclockwise.

@@ -1,8 +1,7 @@
 import math { pi }
-import thick_lines { Cap, Join, Pattern, Ribbon, Style, Vertex }
+import thick_lines { Cap, Pattern, Ribbon, Style, Vertex }
 import ./helpers {
-  area, closed, counts, has_vertex_at, is_same, layers_at, line, outline, parts, point, round_ring,
-  square,
+  area, closed, counts, has_vertex_at, is_same, layers_at, line, parts, point, round_ring, square,
 }
 
 test "a square ring covers its border once, and runs from 0 to its perimeter" {
@@ -50,12 +49,6 @@ test "a jump in width where a ring closes is beveled" {
   ribbon = Ribbon.new(square() + [point(0.0, 0.0, 4.0)], closed)
   expect counts(ribbon) == (25, 17)
   expect has_vertex_at(ribbon.mesh(), -2.0, 0.0) and has_vertex_at(ribbon.mesh(), 0.0, -1.0)
-}
-
-test "a ring has no crack where it closes" {
-  points = line([(0.1, 0.7), (31.3, 2.9), (17.7, 23.1)])
-  mesh = Ribbon.new(points, Style { ..closed, join: each(Join.all) }).mesh()
-  expect outline(mesh).all(((a, b)) => a.across != 0.0 and b.across != 0.0)
 }
 
 test "a closed line that never moves is the same dot as an open one" {

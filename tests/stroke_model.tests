@@ -1,5 +1,6 @@
-// Compares meshes with a plain description of the stroke, which works with angles and calls none of
-// the package's code. The lines are on a small grid, so repeats and reversals are common.
+// Compares meshes with a model that says which places a stroke of one width covers. It works with
+// angles, and calls none of the package's code. The lines are on a small grid, so repeats and
+// reversals are common.
 import math { pi }
 import thick_lines { Cap, Join, Point, Ribbon, Style }
 import ./helpers { has_clockwise_triangle, layers_at, point }
