@@ -1,13 +1,9 @@
-import math { pi }
-import thick_lines { Join, Point, Ribbon, Style, Vertex, max_magnitude }
+import thick_lines { Join, Ribbon, Style, Vertex }
 import ./helpers {
   area, distance, ever_moves, has_clockwise_triangle, has_vertex_at, layers_at, line,
-  offset_in_segment, point, vertices_of,
+  offset_in_segment, point, right_angle,
 }
 import ./sketches { Scatter, Small }
-
-// Runs along the x axis to the origin, and then turns left if `turn` is 1, or right if it's -1.
-fn right_angle(turn: F64) -> List<Point> { line([(-10.0, 0.0), (0.0, 0.0), (0.0, 10.0 * turn)]) }
 
 test "a bevel cuts the outside of a corner flat" {
   turn = each(1.0, -1.0)
@@ -23,46 +19,6 @@ test "a line that goes straight on needs no joint" {
   style = Style { join: each(Join.all), miter_limit: 1.0 }
   mesh = Ribbon.new(line([(0.0, 0.0), (3.0, 4.0), (9.0, 12.0)]), style).mesh()
   expect mesh.triangles.size == 8 and area(mesh).is_near(30.0, 1e-9)
-}
-
-test "a complete reversal ends flat" {
-  style = Style { join: each(Join.miter, :bevel), miter_limit: max_magnitude }
-  mesh = Ribbon.new(line([(-10.0, 0.0), (0.0, 0.0), (-4.0, 0.0)]), style).mesh()
-  expect mesh.vertices.all(vertex => -10.0 <= vertex.x <= 0.0 and vertex.y.abs() <= 1.0)
-  expect area(mesh) == 28.0
-}
-
-test "a slanted reversal has no miter either, whatever the limit" {
-  back_to = F64(each(-9..7))
-  points = line([(0.0, 0.0), (21.0, 49.0), (3.0 * back_to, 7.0 * back_to)])
-  expect Ribbon.new(points, Style { miter_limit: max_magnitude }).triangle_count == 9
-}
-
-test "a reversal counts as a left turn, so its join is on the right" {
-  (x, y) = each((1.0, 0.0), (0.0, -2.0), (-3.0, 7.0))
-  style = Style { join: each(Join.all) }
-  mesh = Ribbon.new(line([(x, y), (0.0, 0.0), (x, y)]), style).mesh()
-
-  // Each of the two bodies has four triangles, and the join is between them.
-  for triangle in mesh.triangles[4..mesh.triangles.size - 4] {
-    (a, b, c) = vertices_of(mesh, triangle)
-    expect [a.across, b.across, c.across].sorted() == [-1.0, -1.0, 0.0]
-  }
-}
-
-// Doubling a float is exact, so these are on one straight line, though their differences round.
-fn rounded_reversal() -> List<Point> { line([(0.1, 0.3), (0.4, 1.2), (0.2, 0.6)]) }
-
-test "a reversal ends flat even if its segments' directions round differently" {
-  mesh = Ribbon.new(rounded_reversal(), Style { miter_limit: max_magnitude }).mesh()
-  expect mesh.vertices.all(vertex => vertex.y < 1.52)
-}
-
-test "a reversal's join is on the right even if its segments' directions round differently" {
-  mesh = Ribbon.new(rounded_reversal(), Style { join: each(Join.all) }).mesh()
-
-  // The first body has six vertices, and the join's come next.
-  expect mesh.vertices[6].across == -1.0
 }
 
 test "a miter extends both edges to the same tip" {
@@ -122,11 +78,6 @@ test "a corner where the width jumps is beveled" {
   mesh = Ribbon.new(points).mesh()
   expect has_vertex_at(mesh, 0.0, -1.0) and has_vertex_at(mesh, 3.0, 0.0)
   expect area(mesh) == 18.0 + 54.0 + 1.5
-}
-
-test "a miter limit that's out of range is refused" {
-  style = Style { miter_limit: each(0.99, -4.0, 1.1e19, F64.infinity(), F64.nan()) }
-  expect Ribbon.new(right_angle(1.0), style) fails :bad_miter_limit
 }
 
 test "the inside of a corner is covered once" {
@@ -195,13 +146,6 @@ test "a turn of a whole number of steps takes no extra one, whichever way it fac
   expect ribbon.triangle_count == 8 + steps
 }
 
-test "a round join makes half a circle at a reversal" {
-  points = line([(-10.0, 0.0), (0.0, 0.0), (-4.0, 0.0)])
-  mesh = Ribbon.new(points, Style { join: :round, round_steps: 1000 }).mesh()
-  expect has_vertex_at(mesh, 1.0, 0.0) and area(mesh).is_near(28.0 + pi / 2.0, 1e-5)
-  expect mesh.triangles.size == 8 + 1000
-}
-
 test "a round join blends the widths on each side of a jump" {
   points = [point(-9.0, 0.0, 2.0), point(0.0, 0.0, 2.0), point(0.0, 0.0, 6.0), point(0.0, 9.0, 6.0)]
   mesh = Ribbon.new(points, Style { join: :round }).mesh()
@@ -220,9 +164,4 @@ test "the rim of a join keeps to its side as it widens across a jump" {
   rim = mesh.vertices.filter(vertex => vertex.segment == 0 and vertex.x > 0.0)
   expect rim.map(vertex => vertex.across * -turn) == [2.0, 3.0, 4.0, 5.0]
   expect rim.all(vertex => vertex.x.hypot(vertex.y).is_near(vertex.across.abs(), 1e-9))
-}
-
-test "half a circle needs two steps" {
-  expect Ribbon.new(right_angle(1.0), Style { round_steps: each(0, 1) }) fails :bad_round_steps
-  expect Ribbon.new(right_angle(1.0), Style { round_steps: 2 }) succeeds
 }

@@ -1,6 +1,6 @@
 // Compares dashed lines with a model that follows README.md. It walks the pattern in whole
 // numbers, and draws each dash as a solid line of its own.
-import thick_lines { Measure, Mesh, Pattern, Point, Ribbon, Style }
+import thick_lines { Measure, Mesh, Point, Ribbon, Style }
 import ./helpers { area, counts, has_clockwise_triangle, parts, point }
 import ./sketches { Dashing, Sketch, Stretch, path_of, stretches }
 
@@ -122,27 +122,12 @@ fn expect_model(points: [Point], dashing: Dashing, style: Style, scale: F64 = 1.
   }
 }
 
-// The line moves along one axis at a time, even to close, so its distances are whole numbers, and
-// dashes often end exactly on corners.
-fn staircase(sketch: Sketch) -> List<Point> {
-  var points = List<Point>()
-  for at in sketch.widened_points() {
-    if points.last() is some(last) and last.x != at.x and last.y != at.y {
-      points.push(point(at.x, last.y, at.width))
-    }
-
-    points.push(at)
-  }
-
-  points + [Point { ..points[points.size - 1], x: points[0].x }]
-}
-
 test "each dash is drawn as an open line of its own" (
   sketch: Sketch,
   dashing: Dashing,
   is_closed: Bool,
 ) {
-  expect_model(staircase(sketch), dashing, Style { ..sketch.style(), is_closed })
+  expect_model(sketch.staircase(), dashing, Style { ..sketch.style(), is_closed })
 }
 
 test "a dash's fractions are of the whole line, and of its own width" (
@@ -152,7 +137,7 @@ test "a dash's fractions are of the whole line, and of its own width" (
   along: Measure,
   across: Measure,
 ) {
-  expect_model(staircase(sketch), dashing, Style { ..sketch.style(), is_closed, along, across })
+  expect_model(sketch.staircase(), dashing, Style { ..sketch.style(), is_closed, along, across })
 }
 
 // Each is about a ninth of a trillionth, and is a power of 2 so that the model doesn't round.
@@ -165,30 +150,7 @@ test "a dash that misses a corner or the end by under a trillionth is on it, and
   hairs: Hairs,
 ) {
   scale = 1.0 + F64(hairs).ldexp(-43)
-  expect_model(staircase(sketch), dashing, Style { ..sketch.style(), is_closed }, scale)
-}
-
-test "turning a line, and changing its units, changes none of its dashes or dots" (
-  sketch: Sketch,
-  dashing: Dashing,
-  is_closed: Bool,
-  degrees: u8,
-) {
-  (points, style) = (staircase(sketch), Style { ..sketch.style(), is_closed })
-  (unit, angle) = (each(1.0, 0.1, 1e-200, 1e15), F64(degrees).to_radians())
-  turned = points.map(at => {
-    (x, y) = (at.x * unit, at.y * unit)
-    point(x * angle.cos() - y * angle.sin(), x * angle.sin() + y * angle.cos(), at.width * unit)
-  })
-
-  // An offset that rounds could miss the line's start, where there's no allowance.
-  unshifted = Dashing { ..dashing, offset: 0 }
-  expected = parts(Ribbon.dashed(points, unshifted.pattern(), style))
-  found = parts(Ribbon.dashed(turned, unshifted.pattern(unit), style))
-  expect found.map(drawn => drawn.0) == expected.map(drawn => drawn.0)
-  for i, (_, from, to) in found {
-    expect (from / unit).is_near(expected[i].1, 1e-12) and (to / unit).is_near(expected[i].2, 1e-12)
-  }
+  expect_model(sketch.staircase(), dashing, Style { ..sketch.style(), is_closed }, scale)
 }
 
 test "every short pattern matches the model, at every offset" {

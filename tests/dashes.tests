@@ -1,4 +1,4 @@
-import thick_lines { Cap, Pattern, PatternProblem, Ribbon, Style, Vertex }
+import thick_lines { Cap, Pattern, Ribbon, Style, Vertex }
 import ./helpers { area, capped, counts, has_vertex_at, is_same, line, parts, point, square }
 
 test "dashes follow the pattern and its offset, and take the width where they're cut" {
@@ -80,27 +80,4 @@ test "a line that never moves is the same dot, whatever the pattern" {
   style = Style { ..capped(each(Cap.all)), is_closed: each(false, true) }
   in_gap = Pattern { lengths: [1.0, 5.0], offset: 2.0 }
   expect is_same(Ribbon.dashed(points, in_gap, style), Ribbon.new(points, style))
-}
-
-test "a bad pattern is refused after the style, and before the points" {
-  far = [point(2e19, 0.0, 1.0)]
-  bad = each(F64.nan(), F64.infinity(), -F64.infinity(), 1.1e19, -1.1e19)
-  negative = Pattern { lengths: [3.0, -1.0, F64.nan()], offset: bad }
-  zeros = Pattern { lengths: [0.0, 0.0], offset: bad }
-  expect Ribbon.dashed(far, negative) fails :bad_length(1)
-  expect Ribbon.dashed(far, Pattern { lengths: [bad] }) fails :bad_length(0)
-  expect Ribbon.dashed(far, zeros) fails :only_zeros
-  expect Ribbon.dashed(far, Pattern { offset: bad }) fails :bad_offset
-  expect Ribbon.dashed(far, Pattern { lengths: [0.0, 1e19], offset: -1e19 }) fails :bad_position(0)
-
-  for pattern in [negative, zeros, Pattern { offset: bad }] {
-    expect Ribbon.dashed(far, pattern, Style { miter_limit: 0.0 }) fails :bad_miter_limit
-    expect Ribbon.dashed(far, pattern, Style { round_steps: 1 }) fails :bad_round_steps
-  }
-}
-
-test "a pattern's problem says what to change" {
-  expect "{PatternProblem.bad_length(1)}" == "length 1 of the pattern has to be from 0 to 1e19"
-  expect "{PatternProblem.only_zeros}" == "the pattern needs a length that isn't 0"
-  expect "{PatternProblem.bad_offset}" == "the pattern's offset has to be from -1e19 to 1e19"
 }

@@ -10,6 +10,11 @@ pub fn straight(length: F64) -> List<Point> { line([(0.0, 0.0), (length, 0.0)]) 
 
 pub fn square() -> List<Point> { line([(0.0, 0.0), (10.0, 0.0), (10.0, 10.0), (0.0, 10.0)]) }
 
+// Runs along the x axis to the origin, and then turns left if `turn` is 1, or right if it's -1.
+pub fn right_angle(turn: F64) -> List<Point> {
+  line([(-10.0, 0.0), (0.0, 0.0), (0.0, 10.0 * turn)])
+}
+
 pub fn distance(a: Point, b: Point) -> F64 { (a.x - b.x).hypot(a.y - b.y) }
 
 pub fn ever_moves(points: [Point]) -> Bool {

@@ -1,6 +1,7 @@
 // Dots and dashes that miss a corner or the line's end only by rounding.
 import thick_lines { Pattern, Ribbon, Style, Vertex }
-import ./helpers { capped, counts, is_same, line, parts, round_ring, square, straight }
+import ./helpers { capped, counts, is_same, line, parts, point, round_ring, square, straight }
+import ./sketches { Dashing, Sketch }
 
 fn from_origin(x: F64, y: F64, lengths: [F64]) -> Ribbon {
   Ribbon.dashed(line([(0.0, 0.0), (x, y)]), Pattern { lengths }, capped(:round))
@@ -74,4 +75,27 @@ test "a dash that all but reaches a ring's end closes it" {
 test "a ring has one dot where it closes, whichever side of it the dots fall" {
   pattern = Pattern { lengths: [0.0, 10.0], offset: each(-1e-13, 0.0, 1e-13) }
   expect counts(Ribbon.dashed(square(), pattern, round_ring)) == (144, 144)
+}
+
+test "turning a line, and changing its units, changes none of its dashes or dots" (
+  sketch: Sketch,
+  dashing: Dashing,
+  is_closed: Bool,
+  degrees: u8,
+) {
+  (points, style) = (sketch.staircase(), Style { ..sketch.style(), is_closed })
+  (unit, angle) = (each(1.0, 0.1, 1e-200, 1e15), F64(degrees).to_radians())
+  turned = points.map(at => {
+    (x, y) = (at.x * unit, at.y * unit)
+    point(x * angle.cos() - y * angle.sin(), x * angle.sin() + y * angle.cos(), at.width * unit)
+  })
+
+  // An offset that rounds could miss the line's start, where there's no allowance.
+  unshifted = Dashing { ..dashing, offset: 0 }
+  expected = parts(Ribbon.dashed(points, unshifted.pattern(), style))
+  found = parts(Ribbon.dashed(turned, unshifted.pattern(unit), style))
+  expect found.map(drawn => drawn.0) == expected.map(drawn => drawn.0)
+  for i, (_, from, to) in found {
+    expect (from / unit).is_near(expected[i].1, 1e-12) and (to / unit).is_near(expected[i].2, 1e-12)
+  }
 }

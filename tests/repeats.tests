@@ -1,4 +1,4 @@
-// Points that nearly repeat, as ordinary arithmetic makes them.
+// Points that repeat, exactly or as nearly as ordinary arithmetic makes them.
 import thick_lines { Measure, Pattern, Point, Ribbon, Style }
 import ./helpers {
   capped, closed, counts, distance, expect_exact_limit, extent, has_vertex_at, is_same, line, parts,
@@ -7,6 +7,13 @@ import ./helpers {
 import ./sketches { Dashing, Sketch, path_of, pattern_of, stretches }
 
 fn segment_numbers(ribbon: Ribbon) -> List<Int> { parts(ribbon).map(drawn => drawn.0) }
+
+test "a repeated point adds nothing, and segments keep the caller's numbers" {
+  mesh = Ribbon.new(line([(0.0, 0.0), (0.0, 0.0), (3.0, 4.0), (3.0, 4.0), (6.0, 8.0)])).mesh()
+  centers = mesh.vertices.filter(vertex => vertex.across == 0.0)
+  expect centers.map(vertex => (vertex.segment, vertex.along))
+    == [(1, 0.0), (1, 5.0), (3, 5.0), (3, 10.0)]
+}
 
 test "a ring that ends a hair from its start has its closing tip" {
   points =

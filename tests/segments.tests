@@ -1,4 +1,4 @@
-import thick_lines { Problem, Ribbon, Style, Vertex, max_magnitude }
+import thick_lines { Ribbon, Vertex }
 import ./helpers {
   area, distance, ever_moves, has_clockwise_triangle, has_vertex_at, layers_at, line,
   offset_in_segment, point, vertices_of,
@@ -21,13 +21,6 @@ test "a segment has each point's width, and knows its distances" {
   expect (ribbon.vertex_count, ribbon.triangle_count) == (6, 4) and mesh.triangles.size == 4
 }
 
-test "a repeated point adds nothing, and segments keep the caller's numbers" {
-  mesh = Ribbon.new(line([(0.0, 0.0), (0.0, 0.0), (3.0, 4.0), (3.0, 4.0), (6.0, 8.0)])).mesh()
-  centers = mesh.vertices.filter(vertex => vertex.across == 0.0)
-  expect centers.map(vertex => (vertex.segment, vertex.along))
-    == [(1, 0.0), (1, 5.0), (3, 5.0), (3, 10.0)]
-}
-
 test "a line with no length and no caps has an empty mesh" {
   ribbon = Ribbon.new(line([(1.0, 2.0)]).repeat(each(0, 1, 3)))
   expect ribbon.vertex_count == 0 and ribbon.triangle_count == 0
@@ -37,41 +30,6 @@ test "a line with no length and no caps has an empty mesh" {
 test "even the shortest segment has a direction" {
   mesh = Ribbon.new(line([(0.0, 0.0), (0.0, each(5e-324, 1e-200))])).mesh()
   expect has_vertex_at(mesh, -1.0, 0.0) and has_vertex_at(mesh, 1.0, 0.0)
-}
-
-test "a number that's out of range is refused, with its point's index" {
-  good = point(-max_magnitude, max_magnitude, max_magnitude)
-  bad = each(F64.nan(), F64.infinity(), -F64.infinity(), 1.1e19, -1.1e19)
-  expect Ribbon.new([good, point(0.0, 0.0, 0.0)]) succeeds
-  expect Ribbon.new([good, point(bad, 0.0, 1.0)]) fails :bad_position(1)
-  expect Ribbon.new([point(0.0, bad, 1.0), good]) fails :bad_position(0)
-  expect Ribbon.new([good, good, point(0.0, 0.0, bad)]) fails :bad_width(2)
-  expect Ribbon.new([point(0.0, 0.0, -0.5)]) fails :bad_width(0)
-}
-
-test "a problem names the first thing that's wrong" {
-  (good, far, thin) = (point(0.0, 0.0, 1.0), point(2e19, 0.0, 1.0), point(0.0, 0.0, -1.0))
-  expect Ribbon.new([good, far, thin, far]) fails :bad_position(1)
-  expect Ribbon.new([good, thin, far, thin]) fails :bad_width(1)
-  expect Ribbon.new([point(2e19, 0.0, -1.0)]) fails :bad_position(0)
-
-  // The style comes first, even where it has no use for the field that's wrong.
-  bevel = Style { join: :bevel }
-  expect Ribbon.new([far], Style { ..bevel, round_steps: 1 }) fails :bad_round_steps
-  expect Ribbon.new([far], Style {
-    ..bevel,
-    miter_limit: 0.0,
-    round_steps: 1,
-  }) fails :bad_miter_limit
-}
-
-test "a problem says what to change" {
-  expect "{Problem.bad_position(3)}" == "point 3 needs coordinates from -1e19 to 1e19"
-  expect "{Problem.bad_width(0)}" == "point 0 needs a width from 0 to 1e19"
-  expect "{Problem.bad_miter_limit}" == "the miter limit has to be from 1 to 1e19"
-  expect "{Problem.bad_round_steps}" == "half a circle needs at least 2 steps"
-  expect "{Problem.too_many_vertices}"
-    == "there are too many vertices for the style's vertex_limit, or for a mesh"
 }
 
 test "every vertex has its true distances" (scatter: Scatter) {

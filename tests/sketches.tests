@@ -53,6 +53,21 @@ pub fn Sketch.widened_points(self) -> List<Point> {
   @points().map(at => Point { ..at, width: at.width + width_step })
 }
 
+// The line moves along one axis at a time, even to close, so its distances are whole numbers, and
+// dashes often end exactly on corners.
+pub fn Sketch.staircase(self) -> List<Point> {
+  var points = List<Point>()
+  for at in @widened_points() {
+    if points.last() is some(last) and last.x != at.x and last.y != at.y {
+      points.push(point(at.x, last.y, at.width))
+    }
+
+    points.push(at)
+  }
+
+  points + [Point { ..points[points.size - 1], x: points[0].x }]
+}
+
 pub type Small = Int where 0 <= it <= 8
 
 // A line of any number of points, or none, each with an x, a y and a width. Unlike a sketch, it may
