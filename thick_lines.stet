@@ -8,7 +8,7 @@ must only panic explicitly
 
 part checks, repeats, segments, corners, caps, counts, building, rulers, meshes
 part dashes, patterns, landings, runs, parts
-part solid_proofs, layout, miters, fractions, rounding
+part solid_proofs, layout_proofs, corner_proofs, fraction_proofs, rounding_proofs
 
 import math { ExactSum, pi }
 import vectors { Vec2, vec2 }

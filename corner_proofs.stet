@@ -1,5 +1,5 @@
-// What the miter limit means for the vertices and triangles of a finished mesh. None of this is
-// compiled.
+// What the rules for corners mean for the vertices and triangles of a finished mesh: every kind of
+// join on the outside, and the trim on the inside. None of this is compiled.
 
 part of thick_lines
 
