@@ -1,4 +1,4 @@
-// The two ends of a line.
+// The two ends of a line or a dash.
 
 part of thick_lines
 

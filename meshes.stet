@@ -6,7 +6,7 @@ part of thick_lines
 pub data Vertex {
   x: F64,
   y: F64,
-  segment: Size,  // Segment i runs from point i to point i + 1.
+  segment: Size,  // Segment i runs from point i to point i + 1, or to point 0 if it closes a ring.
   along: F64,     // The distance along the center line from its first point.
   across: F64,    // The distance from the center line, which is positive on the left.
 }

@@ -12,12 +12,15 @@ const max_length = 3.0 * max_magnitude
 const max_along = 1e37
 const max_reach = 6e37
 
-// A cut straight across a segment, at one of its ends. The radius is half of the width.
+// A cut straight across the line, at one end of a segment or of a dash's part of one. `segment` is
+// the caller's number for the whole segment, and the radius is half of the width.
 type Section { segment: Size, center: Vec2<F64>, direction: Vec2<F64>, radius: F64, along: F64 }
   claim @center.x.abs() <= max_magnitude and @center.y.abs() <= max_magnitude
   claim is_unit(@direction)
   claim 0.0 <= @radius <= max_radius and 0.0 <= @along <= max_along
 
+// A straight stretch: either the whole move from one point to the next, or a dash's part of that.
+// A dot is one with no length.
 type Segment { start: Section, end: Section, length: F64 }
   claim 0.0 <= @length <= max_length and @start.along <= @end.along
 

@@ -1,13 +1,24 @@
 // Turns a polyline with a width at each point into triangles.
 //
+// `Ribbon.new` decides a line's shape, and `Ribbon.mesh` or `Mesh.add` builds it. `Ribbon.dashed`
+// is in dashes.stet, `Pattern` in patterns.stet, and the `Mesh` type in meshes.stet.
+//
 // Left, right and counterclockwise are as seen with the y axis pointing up.
 
 pub module
 
 must only panic explicitly
 
-part checks, repeats, segments, corners, caps, counts, building, rulers, meshes
+// From a caller's points to a ribbon.
+part checks, repeats, segments, corners, caps, counts
+
+// From a pattern to the parts of its dashes.
 part dashes, patterns, landings, runs, parts
+
+// From a ribbon to a mesh.
+part building, fractions, meshes
+
+// These have only what the claims need, and none of them is compiled.
 part solid_proofs, layout_proofs, corner_proofs, fraction_proofs, rounding_proofs
 
 import math { ExactSum, pi }
@@ -76,6 +87,8 @@ Problem is Shown {
 // A line whose shape has been decided, so that the size of its mesh is known before it's built.
 pub type Ribbon {
   style: Style,
+  // The stretches that are drawn, in order. On a dashed line they're the parts of its dashes, so an
+  // index here needn't be the caller's number for a segment. Each section holds that.
   segments: List<Segment>,
   // Corner i joins segment i to the next, and the last joins it to the first. Where there's none,
   // the one has an end cap and the other a start cap.
