@@ -76,12 +76,13 @@ inline fn may_nearly_repeat(points: [Point]) -> Bool {
   // A single step is the whole line, so it's never a repeat.
   if points.size <= 2 { return false }
   var kept = points[0]
-  for i, point in points {
-    invariant kept.is_at(points[max(i - 1, 0)]) and 0.0 <= kept.width <= widest_of(points)
+  for i in 1..points.size {
+    invariant kept.is_at(points[i - 1]) and 0.0 <= kept.width <= widest_of(points)
 
+    point = points[i]
     if point.is_at(kept) { continue }
     if is_tiny_step(kept, point, wider(kept.width, point.width)) {
-      prove i > 0 and points[i - 1].is_beside(points[i], widest_of(points))
+      prove points[i - 1].is_beside(points[i], widest_of(points))
       return true
     }
 
@@ -133,6 +134,7 @@ fn with_end_on_start(points: [Point], length: F64) -> List<Point> {
   List.filled_by(points.size, i => if i < end { points[i] } else { points[i].moved_to(first) })
 }
 
+// The step has to be tiny beside the width and beside the line. As in `wider`, an `if` is quickest.
 fn is_near_repeat(from: Point, to: Point, width: F64, line_length: F64) -> Bool {
   claim if result { from.is_beside(to, width) }
 

@@ -101,7 +101,7 @@ spec fn spans(direction: Vec2<F64>, length: F64, offset: Vec2<F64>) -> Bool {
 }
 
 // The segments of a whole line, once its near repeats are exact and any ring is closed.
-fn center_line(points: [Point], is_closed: Bool) -> List<Segment> {
+inline fn center_line(points: [Point], is_closed: Bool) -> List<Segment> {
   proved require every point in points { point.is_valid() }
   claim result.size <= points.size and has_true_length(result)
   claim are_segments_of(result, path_of(points, is_closed))
