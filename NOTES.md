@@ -5,7 +5,7 @@
 2. No number in my mesh is infinite or undefined, even if points repeat or the line doubles back.
 3. The counts that I'm quoted are exactly the sizes of the mesh, so my buffers fit.
 4. Every triangle refers to vertices that exist.
-5. The mesh covers my line, or each stretch that my pattern makes a dash, at its width, with no gaps and nothing extra. Caps aside, each dash is drawn exactly once and no stretch in a gap is drawn, with no drift on a long line. A near miss of a corner or the end counts as on it. A taper beside a corner is the exception to the width, as the first of the other rules says.
+5. The mesh covers my line, or each stretch that my pattern makes a dash, at its width, with no gaps and nothing extra. Caps aside, each dash is drawn exactly once and no stretch in a gap is drawn, with no drift on a long line. A near miss of a corner or the end counts as on it. A taper beside a corner is the exception, as the first of the other rules says.
 6. Every vertex tells me its true segment, and its true distance along and across the line. If I ask for a fraction, I get the true fraction in that one number's place, and my positions, segments, triangles, counts and refusals stay the same.
 7. A point that repeats, exactly or nearly, gives the same mesh as an exact repeat.
 8. A line is refused for its size just when it has more vertices than my limit, and before its dashes take any memory.
