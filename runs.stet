@@ -67,6 +67,7 @@ fn planned_vertices(segments: [Segment], runs: [Run], style: Style) -> Int {
   capped = style.segment_vertices(none)
   var count = 0
   for i, run in runs {
+    // Every part has a body, so a count that fits the limit also bounds the number of parts.
     invariant parts_in(runs[..i]) * body_vertices <= count <= max_vertices
 
     if run.first == run.end { continue }
